@@ -1,0 +1,41 @@
+// Time, and the mirrors that it turns. A mirror has no state: its angle is a function of the time,
+// so it can be asked for at any instant, past or future.
+import ./geometry { Circle, Vector, direction }
+
+// Every time in the game is measured in ticks.
+pub const ticks_per_second = 100
+
+// The hand goes round the rim in twelve seconds, and then every mirror lies as it did before.
+pub const ticks_per_round = 12 * ticks_per_second
+
+// Angles are in degrees, clockwise. Both faces are silvered, so half a turn brings a mirror back.
+pub type Motion =
+  | wheel(half_turns: Int)  // It turns steadily, this far in each round.
+  | pendulum(reach: F64, swings: Int)  // It swings to either side, this often in each round.
+  | ratchet(steps: Int)  // It rests and jumps through half a turn, backward if `steps` is negative.
+
+// A ratchet spends this much of each step in its jump.
+const jump_share = 0.2
+
+pub fn Motion.turn_at(self, time: F64) -> F64 {
+  rounds = time / F64(ticks_per_round)
+  match self {
+    :wheel(half_turns) => 180.0 * F64(half_turns) * rounds
+    :pendulum(reach, swings) => reach * direction(360.0 * F64(swings) * rounds).y
+    :ratchet(steps) => 180.0 / F64(steps) * ratcheted(F64(steps).abs() * rounds)
+  }
+}
+
+// Stays at a whole number for most of each step, and then eases up to the next.
+fn ratcheted(steps: F64) -> F64 {
+  jump = max(0.0, (steps - steps.floor() - (1.0 - jump_share)) / jump_share)
+  steps.floor() + jump * jump * (3.0 - 2.0 * jump)
+}
+
+// The glass extends `reach` to each side of the pivot. `angle` is how it lies at time 0.
+pub data Mirror { pivot: Vector, reach: F64, angle: F64, motion: Motion }
+
+pub fn Mirror.angle_at(self, time: F64) -> F64 { @angle + @motion.turn_at(time) }
+
+// All that the glass can touch as it turns.
+pub fn Mirror.sweep(self) -> Circle { Circle { center: @pivot, radius: @reach } }
