@@ -1,0 +1,21 @@
+import ./clockwork { Mirror }
+import ./geometry { Circle, Vector, direction }
+
+// Every room is the inside of a watch case.
+pub const wall = Circle { center: Vector {}, radius: 360.0 }
+
+const lantern_distance = 316.0
+
+// The lantern stands by the wall, `bearing` degrees around the room, and shines along `aim`.
+pub data Lantern { bearing: F64, aim: F64 }
+
+pub fn Lantern.mouth(self) -> Vector { direction(@bearing) * lantern_distance }
+
+// `capacity` is the number of bits of light that fill the ruby.
+pub data Room {
+  lantern: Lantern,
+  mirrors: List<Mirror>,
+  onyxes: List<Circle> = [],
+  ruby: Circle,
+  capacity: Int,
+}

@@ -1,0 +1,125 @@
+// The path of one bit of light. Nothing that the player does moves a mirror, so the whole path can
+// be worked out at the moment when the bit is fired.
+import ./clockwork { Mirror, ticks_per_second }
+import ./geometry { Circle, Vector, direction, reflect }
+import ./room { Room, wall }
+
+// In units a tick. Light takes five seconds to cross the room.
+pub const light_speed = 1.44
+
+// Light that's caught between mirrors fades at this age, so that every attempt ends.
+const lifetime = F64(20 * ticks_per_second)
+
+// Light that has just bounced is still on the glass, so the next search begins this much later.
+const instant = 1e-4
+
+// A straight stretch, which begins at `time`. `mirror` is the one that it leaves, if any.
+pub data Leg { time: F64, start: Vector, heading: Vector, mirror: Int? = none }
+
+pub fn Leg.position_at(self, time: F64) -> Vector {
+  @start + @heading * (light_speed * (time - @time))
+}
+
+pub type Ending = ruby | wall | onyx | faded
+
+pub data Thread { legs: List<Leg>, ends_at: F64, ending: Ending }
+
+// The leg that the light is on at this time.
+pub fn Thread.leg_at(self, time: F64) -> Leg {
+  @legs.last_where(leg => leg.time <= time) else @legs[0]
+}
+
+pub fn Thread.position_at(self, time: F64) -> Vector { @leg_at(time).position_at(time) }
+pub fn Thread.end(self) -> Vector { @position_at(@ends_at) }
+
+// `after` begins where `before` has got to, and is turned by the mirror as it lies at that instant.
+spec fn is_reflection(room: Room, before: Leg, after: Leg) -> Bool {
+  index = after.mirror else return false
+  mirror = room.mirrors.get(index) else return false
+  identical(after.start, before.position_at(after.time))
+    and identical(after.heading, reflect(before.heading, direction(mirror.angle_at(after.time))))
+}
+
+pub fn follow(room: Room, fired_at: Int) -> Thread {
+  claim result.legs.size > 0 and identical(result.legs[0].time, F64(fired_at))
+  claim every i in 1..result.legs.size { is_reflection(room, result.legs[i - 1], result.legs[i]) }
+
+  lantern = room.lantern
+  var leg = Leg { time: F64(fired_at), start: lantern.mouth(), heading: direction(lantern.aim) }
+  var legs: List<Leg> = [leg]
+  loop {
+    invariant legs.size > 0 and identical(legs[legs.size - 1], leg)
+    invariant every i in 1..legs.size { is_reflection(room, legs[i - 1], legs[i]) }
+
+    (ends_at, ending) = first_stop(room, leg, F64(fired_at) + lifetime)
+    (time, index) = first_arrival(room.mirrors, leg, ends_at)
+      else return Thread { legs, ends_at, ending }
+
+    heading = reflect(leg.heading, direction(room.mirrors[index].angle_at(time)))
+    leg = Leg { time, start: leg.position_at(time), heading, mirror: index }
+    legs.push(leg)
+  }
+}
+
+// When and how the leg would end if there were no mirrors.
+fn first_stop(room: Room, leg: Leg, fades_at: F64) -> (F64, Ending) {
+  (_, at_wall) = leg.times_inside(wall) else panic("light has got outside the room")
+  var stop = if at_wall < fades_at { (at_wall, Ending.wall) } else { (fades_at, Ending.faded) }
+  if leg.times_inside(room.ruby) is some((time, _)) and time < stop.0 { stop = (time, :ruby) }
+  for onyx in room.onyxes {
+    if leg.times_inside(onyx) is some((time, _)) and time < stop.0 { stop = (time, :onyx) }
+  }
+
+  stop
+}
+
+// When the leg first meets any glass, and which mirror that is.
+fn first_arrival(mirrors: [Mirror], leg: Leg, deadline: F64) -> (F64, Int)? {
+  var time = deadline, found: Int? = none
+  for index, mirror in mirrors {
+    if leg.arrival_at(mirror) is some(arrival) and arrival < time {
+      time = arrival
+      found = index
+    }
+  }
+
+  (time, try found)
+}
+
+// When the light would enter and leave the circle, if it went straight on.
+fn Leg.times_inside(self, circle: Circle) -> (F64, F64)? {
+  (near, far) = try circle.crossing(@start, @heading)
+  if far <= 0.0 { return none }
+  (@time + max(near, 0.0) / light_speed, @time + far / light_speed)
+}
+
+// Both the light and the glass are moving, so no formula says when they meet. But inside a mirror's
+// sweep, light can only change sides by meeting the glass, and this looks for that tick by tick.
+fn Leg.arrival_at(self, mirror: Mirror) -> F64? {
+  (enters, leaves) = try @times_inside(mirror.sweep())
+  var early = max(enters, @time + instant)
+  side = @is_in_front(mirror, early)
+  while early < leaves {
+    late = min(early + 1.0, leaves)
+    if @is_in_front(mirror, late) != side { return @change_of_side(mirror, early, late) }
+    early = late
+  }
+
+  none
+}
+
+// Halves a tick in which the light changes sides, down to a billionth of it.
+fn Leg.change_of_side(self, mirror: Mirror, from: F64, to: F64) -> F64 {
+  side = @is_in_front(mirror, from)
+  var early = from, late = to
+  for _ in 0..30 {
+    middle = (early + late) / 2.0
+    if @is_in_front(mirror, middle) == side { early = middle } else { late = middle }
+  }
+
+  early
+}
+
+fn Leg.is_in_front(self, mirror: Mirror, time: F64) -> Bool {
+  direction(mirror.angle_at(time)).cross(@position_at(time) - mirror.pivot) > 0.0
+}
