@@ -1,0 +1,34 @@
+// The game only takes a TestedRoom, and `try_out` is the only way to get one.
+import ./room { Room }
+import ./thread { follow }
+
+// The number of bits that the lantern holds, which is four seconds of ribbon.
+pub const spool = 400
+
+// One hold of the button, from the tick `from` until just before the tick `to`.
+pub data Firing { from: Int, to: Int }
+
+pub fn reaches_ruby(room: Room, tick: Int) -> Bool { follow(room, tick).ending == :ruby }
+
+// A player could make this firing, and it would fill the ruby without losing a bit.
+spec fn solves(firing: Firing, room: Room) -> Bool {
+  firing.from > 0
+    and 0 < room.capacity <= firing.to - firing.from <= spool
+    and every tick in firing.from..firing.to { reaches_ruby(room, tick) }
+}
+
+pub type TestedRoom { pub readonly room: Room, pub readonly firing: Firing }
+  claim solves(@firing, @room)
+
+pub fn try_out(room: Room, firing: Firing) -> TestedRoom? {
+  claim (result is not none) == solves(firing, room)
+  claim if result is some(passed) { identical(passed.room, room) and passed.firing == firing }
+
+  if not (0 < firing.from < firing.to) { return none }
+  if not (0 < room.capacity <= firing.to - firing.from <= spool) { return none }
+  for tick in firing.from..firing.to {
+    if not reaches_ruby(room, tick) { return none }
+  }
+
+  TestedRoom { room, firing }
+}
