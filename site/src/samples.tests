@@ -1,8 +1,10 @@
 // Small rooms whose answers can be worked out by hand. In each, the lantern is at (-316, 0) and
 // shines to the right, and light covers 144 units a second.
+import ./attempt { Attempt }
 import ./clockwork { Mirror }
 import ./geometry { Circle, Vector }
 import ./room { Lantern, Room }
+import ./tested_room { Firing, TestedRoom, try_out }
 
 // With nothing in the way, a bit reaches the ruby after 100.7 ticks.
 pub fn open_room() -> Room {
@@ -23,4 +25,18 @@ pub fn corner_room() -> Room {
     mirrors: [Mirror { pivot: Vector(-28.0, 0.0), reach: 60.0, angle: 0.0, motion: :wheel(1) }],
     ruby: Circle { center: Vector(-28.0, 160.0), radius: 40.0 },
   }
+}
+
+pub fn tested_corner() -> TestedRoom {
+  try_out(corner_room(), Firing { from: 52, to: 149 }) else panic("the corner room has a window")
+}
+
+// Holds the button during each firing, and stops at the tick `until`.
+pub fn play(place: TestedRoom, firings: [Firing], until: Int) -> Attempt {
+  var attempt = Attempt(place)
+  for tick in 1..=until {
+    attempt.tick(firings.any(firing => firing.from <= tick < firing.to))
+  }
+
+  attempt
 }

@@ -1,0 +1,47 @@
+// One try at a room, from a full lantern until the last bit has come to rest.
+import ./ledger { Bit, Tally }
+import ./tested_room { TestedRoom, spool }
+import ./thread { follow }
+
+pub type Attempt {
+  pub readonly place: TestedRoom,
+  pub readonly now: Int = 0,
+  pub readonly bits: List<Bit> = [],
+}
+  // The lantern never gives more light than it holds, or two bits in one tick.
+  claim @bits.size <= spool
+  claim every i in 1..@bits.size { @bits[i - 1].fired_at < @bits[i].fired_at }
+  claim every bit in @bits { bit.fired_at <= @now }
+  // Each bit takes the path that belongs to this room and to its own firing time.
+  claim every bit in @bits { identical(bit.thread, follow(@place.room, bit.fired_at)) }
+
+pub fn Attempt.new(place: TestedRoom) -> Attempt { Attempt { place } }
+
+pub fn Attempt.light_left(self) -> Int { spool - @bits.size }
+
+pub fn Attempt.tally(self) -> Tally {
+  // No light appears from nowhere, and none goes missing.
+  claim @light_left() + result.traveling + result.lost + result.collected == spool
+
+  ledger.count(@bits, @now)
+}
+
+pub fn Attempt.is_ruby_full(self) -> Bool { @tally().collected >= @place.room.capacity }
+
+// The lantern shuts by itself when the ruby is full.
+pub fn Attempt.can_fire(self) -> Bool { @light_left() > 0 and not @is_ruby_full() }
+
+pub fn Attempt.is_over(self) -> Bool { not @can_fire() and @tally().traveling == 0 }
+
+// Moves on by one tick, in which an open lantern lets out one bit.
+pub fn Attempt.tick(edit self, is_open: Bool) {
+  claim @now == old @now + 1
+  claim @bits.size == old @bits.size + (if is_open and old @can_fire() { 1 } else { 0 })
+  claim every i, bit in old @bits { identical(@bits[i], bit) }
+
+  fires = is_open and @can_fire()
+  @now += 1
+  if fires {
+    @bits.push(Bit { fired_at: @now, thread: follow(@place.room, @now) })
+  }
+}
