@@ -44,3 +44,8 @@ pub fn Circle.crossing(self, start: Vector, heading: Vector) -> (F64, F64)? {
   half_chord = (@radius * @radius - miss * miss).sqrt()
   (offset.dot(heading) - half_chord, offset.dot(heading) + half_chord)
 }
+
+// The space between two circles, which is negative if they overlap.
+pub fn Circle.gap_to(self, other: Circle) -> F64 {
+  @center.distance_to(other.center) - @radius - other.radius
+}

@@ -5,6 +5,8 @@ import ./geometry { Circle, Vector, direction }
 pub const wall = Circle { center: Vector {}, radius: 360.0 }
 
 const lantern_distance = 316.0
+const lantern_size = 44.0
+const clearance = 12.0
 
 // The lantern stands by the wall, `bearing` degrees around the room, and shines along `aim`.
 pub data Lantern { bearing: F64, aim: F64 }
@@ -18,4 +20,16 @@ pub data Room {
   onyxes: List<Circle> = [],
   ruby: Circle,
   capacity: Int,
+}
+
+// Whether every piece is inside the wall, with a little space around it.
+pub fn Room.is_tidy(self) -> Bool {
+  var placed: List<Circle> = [Circle { center: @lantern.mouth(), radius: lantern_size }]
+  for piece in @mirrors.map(mirror => mirror.sweep()) + @onyxes + [@ruby] {
+    if piece.center.length() + piece.radius + clearance > wall.radius { return false }
+    if placed.any(other => piece.gap_to(other) < clearance) { return false }
+    placed.push(piece)
+  }
+
+  true
 }

@@ -1,0 +1,40 @@
+import ./samples { play }
+import ./thread { follow }
+
+fn opened(number: Int) -> TestedRoom { open(number) else panic("room {number} failed its test") }
+
+test "each room's tested firing, when it's played, fills the ruby with no waste" {
+  place = opened(each(1..=12))
+  attempt = play(place, [place.firing], 2000)
+  expect attempt.is_over() and attempt.is_ruby_full() and attempt.tally().lost == 0
+}
+
+test "each room is tidy, and leaves a fifth of a second for human hands" {
+  place = opened(each(1..=12))
+  expect place.room.is_tidy()
+  expect place.firing.to - place.firing.from >= place.room.capacity + 20
+  expect place.firing.from >= 150
+}
+
+// The different orders in which the bits of a room's tested firing meet its mirrors.
+fn routes(number: Int) -> List<List<Int>> {
+  place = opened(number)
+  var found = List<List<Int>>()
+  for tick in place.firing.from..place.firing.to {
+    route = follow(place.room, tick).legs.filter_map(leg => leg.mirror)
+    if not found.has(route) { found.push(route) }
+  }
+
+  found.sorted()
+}
+
+test "the light does what each room's advice says" {
+  expect routes(4) == [[0, 1]]
+  expect routes(5) == [[]]
+  expect routes(7) == [[0, 1], [0, 2]]
+  expect routes(9) == [[0, 1, 0]]
+  expect routes(10) == [[0, 1, 2]]
+  expect routes(12) == [[0, 1, 2, 3, 4]]
+}
+
+expect open(0) is none
