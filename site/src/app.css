@@ -1,0 +1,31 @@
+main {
+  display: grid;
+  grid-template:
+    "stage ." 1fr
+    "stage title" auto
+    "stage panel" auto
+    "stage ." 1fr
+    / minmax(0, calc(100svh - 2rem)) 22rem;
+  justify-content: center;
+  column-gap: clamp(1.5rem, 5vw, 5rem);
+  min-height: 100svh;
+  padding: 1rem 1.5rem;
+  color: var(--ivory);
+  background: none;
+}
+
+.stage { grid-area: stage; position: sticky; top: 1rem; display: grid; align-content: center; height: calc(100svh - 2rem) }
+
+h1 { grid-area: title; margin: 0; font-size: 2.05rem; font-weight: 400; letter-spacing: 0 }
+h1 em { color: #ff6079 }
+
+@media (orientation: portrait), (max-width: 600px) {
+  main {
+    grid-template: "title" auto "stage" auto "panel" 1fr / minmax(0, max(22rem, 58svh));
+    gap: 0.6rem;
+    padding: 0.75rem;
+  }
+
+  .stage { position: static; height: auto }
+  h1 { font-size: 1.5rem; text-align: center }
+}
