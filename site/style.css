@@ -22,3 +22,22 @@ body {
   background: radial-gradient(ellipse at 38% 45%, #2a1226, #140d1d 50%, var(--night) 85%) fixed var(--night);
   font-variant-numeric: lining-nums tabular-nums;
 }
+
+button {
+  min-height: 2.6rem;
+  padding-inline: 0.7rem;
+  border: 1px solid var(--rule);
+  border-radius: 3rem;
+  color: var(--ivory);
+  background: #ffffff08;
+  font-size: 0.95rem;
+  font-weight: 400;
+  user-select: none;
+  -webkit-user-select: none;
+}
+
+button:where(:hover) { border-color: var(--brass) }
+button:where([aria-pressed="true"]) { border-color: var(--gold); color: var(--bright-gold); background: #e2bd7422 }
+
+.tools { display: flex; flex-wrap: wrap; gap: 0.4rem }
+.tools button { flex: auto; touch-action: none }

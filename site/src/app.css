@@ -16,6 +16,8 @@ main {
 
 .stage { grid-area: stage; position: sticky; top: 1rem; display: grid; align-content: center; height: calc(100svh - 2rem) }
 
+.panel { grid-area: panel; display: grid; align-content: start; gap: 1rem; min-height: 31rem; padding-top: 1rem }
+
 h1 { grid-area: title; margin: 0; font-size: 2.05rem; font-weight: 400; letter-spacing: 0 }
 h1 em { color: #ff6079 }
 
@@ -27,5 +29,6 @@ h1 em { color: #ff6079 }
   }
 
   .stage { position: static; height: auto }
+  .panel { gap: 0.6rem; min-height: 0; padding: 0 }
   h1 { font-size: 1.5rem; text-align: center }
 }

@@ -1,19 +1,28 @@
 // The picture of a room at one instant.
 import ./game
+import ./levers
 import ./pieces { Glass, Lamp, Onyx, Ruby, Works }
 import ./watch_case { WatchCase }
 
 pub view Board() {
   live time = F64(game.attempt.now)
 
-  <div class="board">
+  <div
+    class="board"
+    on.pointerdown={levers.press(event, :fire)}
+    on.pointermove={}
+    on.contextmenu.prevent={}
+  >
     <WatchCase/>
     <svg class="room" viewBox="-430 -430 860 860" role="img" aria-label="The room">
       for i, mirror in game.room.mirrors key i { <Works mirror={mirror} time={@time}/> }
       for i, stone in game.room.onyxes key i { <Onyx stone={stone}/> }
-      <Ruby stone={game.room.ruby} level={0.0}/>
+      <Ruby
+        stone={game.room.ruby}
+        level={min(1.0, F64(game.tally.collected) / F64(game.room.capacity))}
+      />
       for i, mirror in game.room.mirrors key i { <Glass mirror={mirror} time={@time}/> }
-      <Lamp lantern={game.room.lantern} is_lit={false}/>
+      <Lamp lantern={game.room.lantern} is_lit={game.is_shining}/>
     </svg>
   </div>
 }

@@ -1,24 +1,31 @@
 // What's being played, and the clock that drives it.
 import ./attempt { Attempt }
 import ./clockwork { ticks_per_second }
+import ./levers
 import ./rooms
 
 // A hidden tab gets no frames, so a longer gap than this counts as a pause.
 const longest_frame_ms = 250.0
 
+const hurried_pace = 4.0
+
 pub var attempt = Attempt(rooms.open(1) else panic("the first room failed its test"))
 pub live room = @attempt.place.room
+pub live tally = @attempt.tally()
+pub live can_fire = @attempt.can_fire()
+pub live is_shining = levers.is_firing and @can_fire
 
 task keep_time {
   var last_frame = await Window.next_frame()
   var ticks_due = 0.0
   loop {
     frame = await Window.next_frame()
-    ticks_due += min(frame - last_frame, longest_frame_ms) * F64(ticks_per_second) / 1000.0
+    pace = if levers.is_hurrying { hurried_pace } else { 1.0 }
+    ticks_due += pace * min(frame - last_frame, longest_frame_ms) * F64(ticks_per_second) / 1000.0
     last_frame = frame
     while ticks_due >= 1.0 {
       ticks_due -= 1.0
-      @attempt.tick(false)
+      @attempt.tick(levers.is_firing)
     }
   }
 }

@@ -16,7 +16,7 @@ pub view WatchCase() {
     <circle r={wall.radius + 3.0} fill="url(#gilt)"/>
     <circle r={wall.radius} fill="url(#velvet)"/>
     for petal in 0..60 {
-      <ellipse class="engraving" cx="195" rx="163" ry="96" transform="rotate({6 * petal})"/>
+      <ellipse class="engraving" cx="179" rx="179" ry="96" transform="rotate({6 * petal})"/>
     }
     <path class="minutes" d={rays(60, 366.0, 374.0)}/>
     <path class="hours" d={rays(12, 364.0, 381.0)}/>

@@ -1,0 +1,27 @@
+// The controls of an attempt that's under way.
+import icons { Icon }
+import ./game
+import ./levers { HoldButton }
+
+pub view Controls() {
+  <HoldButton
+    lever={:fire}
+    id="fire"
+    class="fire"
+    aria-pressed={game.is_shining}
+    aria-disabled={not game.can_fire}
+  >
+    if game.can_fire {
+      "Hold to let out light"
+    } else if game.attempt.is_ruby_full() {
+      "The ruby is full"
+    } else {
+      "The lantern is empty"
+    }
+  </HoldButton>
+  <div class="tools">
+    <HoldButton lever={:hurry} aria-pressed={levers.is_hurrying}>
+      <Icon name={icons.fast_forward}/>"Hold to hurry"
+    </HoldButton>
+  </div>
+}

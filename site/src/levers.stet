@@ -1,0 +1,51 @@
+// The controls that work for as long as they're held.
+
+pub type Lever = fire | hurry
+
+// Several keys and fingers can hold one lever, which stays down until the last of them lets go.
+pub type Grip = key(code: Text) | pointer(id: Int)
+
+var grips = Map<Grip, Lever>()
+
+pub live is_firing = @grips.any((_, lever) => lever == :fire)
+
+// Firing brings the clock back to its usual pace, or the lantern would be empty in a second.
+pub live is_hurrying = not @is_firing and @grips.any((_, lever) => lever == :hurry)
+
+pub fn press(event: PointerEvent, lever: Lever) {
+  if event.button == 0 { @grips[:pointer(event.id)] = lever }
+}
+
+// A key's repeats don't count, so one that's still down from the last attempt won't fire in the
+// next.
+pub fn press_key(event: KeyEvent, lever: Lever) {
+  if event.ctrl or event.alt or event.meta { return }
+  event.prevent_default()
+  if not event.repeat { @grips[:key(event.code)] = lever }
+}
+
+pub fn release(grip: Grip) { _ = @grips.swap_remove(grip) }
+pub fn release_all() { @grips = Map() }
+
+// A key that's let go in another window is never reported.
+task release_on_blur {
+  loop {
+    await Window.wait_for(["blur"])
+    release_all()
+  }
+}
+
+// Only presses are heard here, since the page hears every release. The empty `on.pointermove` makes
+// the element follow a pointer that's let go outside the window.
+pub view HoldButton(lever: Lever, children: view(), ...button) {
+  <button
+    type="button"
+    on.pointerdown={press(event, lever)}
+    on.pointermove={}
+    on.contextmenu.prevent={}
+    on.keydown.enter={press_key(event, lever)}
+    ...
+  >
+    children()
+  </button>
+}

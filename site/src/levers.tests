@@ -1,0 +1,79 @@
+import test_tabs { css, open_blank_tab, wait }
+import ./player { attribute, counts, fire, fire_button, open_game }
+
+with test_tabs
+
+test "the button and the picture let out light while they're held, wherever they're let go" {
+  tab = open_game()
+  tab.hover(each(fire_button, css(".board")))
+  tab.pointer_down()
+  wait(500ms)
+  expect tab.count(css(".lantern.lit")) == 1
+  tab.hover(css("h1"))
+  tab.pointer_up()
+  wait(500ms)
+  expect counts(tab) == [0, 0, 50, 350] and tab.count(css(".lantern.lit")) == 0
+}
+
+test "Space and Enter both hold the button" {
+  tab = open_game()
+  key = each("space", "enter")
+  tab.focus(fire_button)
+  tab.key_down(key)
+  wait(200ms)
+  tab.key_repeat(key)
+  wait(100ms)
+  tab.key_up(key)
+  wait(500ms)
+  expect counts(tab) == [0, 0, 30, 370]
+}
+
+test "two holds at once make one ribbon, which the last to let go cuts" {
+  tab = open_game()
+  tab.hover(fire_button)
+  tab.pointer_down()
+  fire(tab, after: 200ms, hold: 200ms)
+  wait(200ms)
+  tab.pointer_up()
+  wait(200ms)
+  expect counts(tab) == [0, 0, 60, 340]
+}
+
+test "a touch that the browser takes away cuts the ribbon" {
+  tab = open_blank_tab()
+  tab.add_touch_screen()
+  tab.visit("/")
+  tab.set_frame_rate(10)
+  tab.finger_down(fire_button, 40.0, 20.0)
+  wait(300ms)
+  tab.cancel_touch()
+  wait(300ms)
+  expect counts(tab) == [0, 0, 30, 370]
+}
+
+test "leaving the tab cuts the ribbon, and the light waits" {
+  tab = open_game()
+  tab.key_down("space")
+  wait(300ms)
+  tab.hide()
+  wait(1m)
+  tab.show()
+  wait(500ms)
+  expect counts(tab) == [0, 0, 30, 370]
+}
+
+test "hurrying runs the clock four times as fast, except while firing" {
+  tab = open_game()
+  tab.key_down("right")
+  wait(500ms)
+  expect attribute(tab, ".mirror", "transform").ends_with("rotate(106.00)")
+  fire(tab, after: 0s, hold: 1s)
+  tab.key_up("right")
+  expect counts(tab) == [0, 0, 100, 300]
+  tab.hover("Hold to hurry")
+  tab.pointer_down()
+  wait(1s)
+  tab.pointer_up()
+  wait(1s)
+  expect attribute(tab, ".mirror", "transform").ends_with("rotate(196.00)")
+}

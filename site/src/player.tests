@@ -1,0 +1,28 @@
+// Steps that the page tests share. In the first room, the bits that are fired from tick 297 to 411
+// reach the ruby, about 350 ticks later, and it takes 65 of them to fill it.
+import test_tabs { BrowserTab, css, open_tab, wait }
+
+pub const fire_button = "Hold to let out light"
+
+// At ten frames a second, each frame is exactly ten ticks.
+pub fn open_game() -> BrowserTab {
+  tab = open_tab("/")
+  tab.set_frame_rate(10)
+  tab
+}
+
+pub fn fire(tab: BrowserTab, after: Duration, hold: Duration) {
+  wait(after)
+  tab.key_down("space")
+  wait(hold)
+  tab.key_up("space")
+}
+
+// The numbers of bits that are collected, lost, traveling and in the lantern.
+pub fn counts(tab: BrowserTab) -> List<Int> {
+  tab.texts(css(".gauges dd")).map(text => text.to_int() else panic("{text} isn't a count"))
+}
+
+pub fn attribute(tab: BrowserTab, selector: Str, name: Str) -> Text {
+  tab.attribute(css(selector), name) else panic("{selector} has no {name}")
+}
