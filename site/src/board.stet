@@ -1,11 +1,12 @@
 // The picture of a room at one instant.
 import ./game
 import ./levers
+import ./light { Light }
 import ./pieces { Glass, Lamp, Onyx, Ruby, Works }
 import ./watch_case { WatchCase }
 
 pub view Board() {
-  live time = F64(game.attempt.now)
+  live time = game.time
 
   <div
     class="board"
@@ -21,6 +22,7 @@ pub view Board() {
         stone={game.room.ruby}
         level={min(1.0, F64(game.tally.collected) / F64(game.room.capacity))}
       />
+      <Light bits={game.attempt.bits} time={@time}/>
       for i, mirror in game.room.mirrors key i { <Glass mirror={mirror} time={@time}/> }
       <Lamp lantern={game.room.lantern} is_lit={game.is_shining}/>
     </svg>

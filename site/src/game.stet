@@ -15,16 +15,19 @@ pub live tally = @attempt.tally()
 pub live can_fire = @attempt.can_fire()
 pub live is_shining = levers.is_firing and @can_fire
 
+// Frames don't fall on whole ticks, and the picture would stutter if it left out the remainder.
+var ticks_due = 0.0
+pub live time = F64(@attempt.now) + @ticks_due
+
 task keep_time {
   var last_frame = await Window.next_frame()
-  var ticks_due = 0.0
   loop {
     frame = await Window.next_frame()
     pace = if levers.is_hurrying { hurried_pace } else { 1.0 }
-    ticks_due += pace * min(frame - last_frame, longest_frame_ms) * F64(ticks_per_second) / 1000.0
+    @ticks_due += pace * min(frame - last_frame, longest_frame_ms) * F64(ticks_per_second) / 1000.0
     last_frame = frame
-    while ticks_due >= 1.0 {
-      ticks_due -= 1.0
+    while @ticks_due >= 1.0 {
+      @ticks_due -= 1.0
       @attempt.tick(levers.is_firing)
     }
   }
