@@ -1,7 +1,9 @@
 // The picture of a room at one instant.
+import ./dial { Hand, Marks }
 import ./game
 import ./levers
 import ./light { Light }
+import ./marks { marks }
 import ./pieces { Glass, Lamp, Onyx, Ruby, Works }
 import ./watch_case { WatchCase }
 
@@ -25,6 +27,8 @@ pub view Board() {
       <Light bits={game.attempt.bits} time={@time}/>
       for i, mirror in game.room.mirrors key i { <Glass mirror={mirror} time={@time}/> }
       <Lamp lantern={game.room.lantern} is_lit={game.is_shining}/>
+      <Marks marks={marks(game.attempt.bits, game.attempt.now)}/>
+      <Hand time={@time}/>
     </svg>
   </div>
 }

@@ -1,0 +1,24 @@
+import test_tabs { css, wait }
+import ./player { attribute, fire, open_game }
+
+with test_tabs
+
+test "the hand is at III after three seconds" {
+  tab = open_game()
+  wait(3s)
+  expect attribute(tab, ".hand", "transform") == "translate(374.0 0.0) rotate(0.00)"
+}
+
+test "a firing is marked in red, and then in gold or gray" {
+  tab = open_game()
+  fire(tab, after: 2s, hold: 1500ms)
+  expect tab.count(css(".mark")) == 1
+  expect attribute(tab, ".mark-traveling", "d") == arc(201, 351, 374.0)
+  wait(6s)
+  expect tab.count(css(".mark")) == 2
+  expect attribute(tab, ".mark-lost", "d") == arc(201, 297, 374.0)
+  expect attribute(tab, ".mark-collected", "d") == arc(297, 351, 374.0)
+}
+
+// From II to IV.
+expect arc(200, 400, 100.0) == "M86.6 -50.0A100 100 0 0 1 86.6 50.0"
