@@ -41,3 +41,4 @@ button:where([aria-pressed="true"]) { border-color: var(--gold); color: var(--br
 
 .tools { display: flex; flex-wrap: wrap; gap: 0.4rem }
 .tools button { flex: auto; touch-action: none }
+.chief { border-color: var(--gold); color: #21140a; background: linear-gradient(#f3d799, #c99e50); font-weight: 600 }

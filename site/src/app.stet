@@ -1,9 +1,18 @@
 import ./board { Board }
 import ./controls { Controls }
+import ./game
 import ./gauges { Gauges }
 import ./levers
+import ./verdict { Verdict }
 
 fn press_key(event: KeyEvent) {
+  if game.is_over {
+    // A key that's still down from firing mustn't press the button that has just been given the
+    // focus.
+    if event.repeat and event.key is " " | "Enter" { event.prevent_default() }
+    return
+  }
+
   match event.key {
     " " => levers.press_key(event, :fire)
     "ArrowRight" => levers.press_key(event, :hurry)
@@ -23,7 +32,7 @@ view Page() {
     <div class="stage"><Board/></div>
     <div class="panel">
       <Gauges/>
-      <Controls/>
+      if game.is_over { <Verdict/> } else { <Controls/> }
     </div>
   </main>
 }

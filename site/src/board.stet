@@ -27,6 +27,7 @@ pub view Board() {
       <Light bits={game.attempt.bits} time={@time}/>
       for i, mirror in game.room.mirrors key i { <Glass mirror={mirror} time={@time}/> }
       <Lamp lantern={game.room.lantern} is_lit={game.is_shining}/>
+      <Marks marks={game.earlier_marks}/>
       <Marks marks={marks(game.attempt.bits, game.attempt.now)}/>
       <Hand time={@time}/>
     </svg>

@@ -6,7 +6,6 @@ import ./levers { HoldButton }
 pub view Controls() {
   <HoldButton
     lever={:fire}
-    id="fire"
     class="fire"
     aria-pressed={game.is_shining}
     aria-disabled={not game.can_fire}
@@ -23,5 +22,6 @@ pub view Controls() {
     <HoldButton lever={:hurry} aria-pressed={levers.is_hurrying}>
       <Icon name={icons.fast_forward}/>"Hold to hurry"
     </HoldButton>
+    <button on.click={game.start_over()}><Icon name={icons.rotate_ccw}/>"Start over"</button>
   </div>
 }

@@ -2,6 +2,7 @@
 import ./attempt { Attempt }
 import ./clockwork { ticks_per_second }
 import ./levers
+import ./marks { Mark, marks }
 import ./rooms
 
 // A hidden tab gets no frames, so a longer gap than this counts as a pause.
@@ -13,13 +14,26 @@ pub var attempt = Attempt(rooms.open(1) else panic("the first room failed its te
 pub live room = @attempt.place.room
 pub live tally = @attempt.tally()
 pub live can_fire = @attempt.can_fire()
+pub live is_over = @attempt.is_over()
 pub live is_shining = levers.is_firing and @can_fire
 
 // Frames don't fall on whole ticks, and the picture would stutter if it left out the remainder.
 var ticks_due = 0.0
 pub live time = F64(@attempt.now) + @ticks_due
 
+// What earlier attempts at this room found out.
+pub var earlier_marks: List<Mark> = []
+
+pub fn start_over() {
+  @earlier_marks += marks(@attempt.bits, @attempt.now).filter(mark => mark.state != :traveling)
+  @attempt = Attempt(@attempt.place)
+  @ticks_due = 0.0
+  levers.release_all()
+}
+
 task keep_time {
+  run while not @is_over
+
   var last_frame = await Window.next_frame()
   loop {
     frame = await Window.next_frame()

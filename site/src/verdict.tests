@@ -1,0 +1,53 @@
+import test_tabs { css, wait }
+import ./player { attribute, counts, fire, fire_button, open_game }
+
+with test_tabs
+
+test "the verdict goes by the waste" {
+  (start, title, gems, tally) = each(
+    (3s, "Flawless", 3, [100, 0, 0, 300]),
+    (2800ms, "Bright", 2, [104, 16, 0, 280]),
+    (1s, "Cloudy", 1, [104, 196, 0, 100]),
+  )
+  tab = open_game()
+  fire(tab, after: start, hold: 4s - start)
+  wait(6s)
+  expect tab.texts(css("h3")) == [title] and counts(tab) == tally
+  expect tab.count(css(".verdict .earned")) == gems
+}
+
+test "there's no verdict while light is still traveling" {
+  tab = open_game()
+  fire(tab, after: 3s, hold: 3s)
+  wait(2s)
+  expect tab.is_visible("The ruby is full") and tab.count(css(".verdict")) == 0
+  wait(4s)
+  expect tab.count(css(".verdict")) == 1
+}
+
+test "running out of light earns nothing, and a key that's still down starts nothing" {
+  tab = open_game()
+  key = each("space", "enter")
+  wait(5s)
+  tab.focus(fire_button)
+  tab.key_down(key)
+  wait(11s)
+  tab.key_repeat(key)
+  expect tab.texts(css("h3")) == ["Out of light"] and tab.count(css(".verdict .earned")) == 0
+  expect tab.has_text(css(".verdict"), "None of it reached the ruby.")
+  tab.click("Try again")
+  tab.key_repeat(key)
+  wait(1s)
+  expect counts(tab) == [0, 0, 0, 400]
+}
+
+test "starting over refills the lantern, turns back the hand and keeps the settled marks" {
+  tab = open_game()
+  fire(tab, after: 2500ms, hold: 800ms)
+  fire(tab, after: 6s, hold: 500ms)
+  tab.click("Start over")
+  tab.click("Start over")
+  expect counts(tab) == [0, 0, 0, 400] and attribute(tab, ".core", "d") == ""
+  expect attribute(tab, ".hand", "transform").ends_with("rotate(-90.00)")
+  expect tab.count(css(".mark")) == 2 and tab.count(css(".mark-traveling")) == 0
+}
