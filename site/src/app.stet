@@ -3,6 +3,7 @@ import ./controls { Controls }
 import ./game
 import ./gauges { Gauges }
 import ./levers
+import ./replay { Scrubber }
 import ./verdict { Verdict }
 
 fn press_key(event: KeyEvent) {
@@ -32,7 +33,12 @@ view Page() {
     <div class="stage"><Board/></div>
     <div class="panel">
       <Gauges/>
-      if game.is_over { <Verdict/> } else { <Controls/> }
+      if game.is_over {
+        <Verdict/>
+        <Scrubber/>
+      } else {
+        <Controls/>
+      }
     </div>
   </main>
 }

@@ -1,14 +1,17 @@
 // The picture of a room at one instant.
 import ./dial { Hand, Marks }
 import ./game
+import ./ledger
 import ./levers
 import ./light { Light }
 import ./marks { marks }
 import ./pieces { Glass, Lamp, Onyx, Ruby, Works }
+import ./replay
 import ./watch_case { WatchCase }
 
 pub view Board() {
-  live time = game.time
+  live time = replay.time
+  live collected = ledger.count(game.attempt.bits, @time.to_int_clamped()).collected
 
   <div
     class="board"
@@ -20,11 +23,12 @@ pub view Board() {
     <svg class="room" viewBox="-430 -430 860 860" role="img" aria-label="The room">
       for i, mirror in game.room.mirrors key i { <Works mirror={mirror} time={@time}/> }
       for i, stone in game.room.onyxes key i { <Onyx stone={stone}/> }
-      <Ruby
-        stone={game.room.ruby}
-        level={min(1.0, F64(game.tally.collected) / F64(game.room.capacity))}
-      />
-      <Light bits={game.attempt.bits} time={@time}/>
+      <Ruby stone={game.room.ruby} level={min(1.0, F64(@collected) / F64(game.room.capacity))}/>
+      if game.is_over {
+        <replay.Highlights/>
+      } else {
+        <Light bits={game.attempt.bits} time={@time}/>
+      }
       for i, mirror in game.room.mirrors key i { <Glass mirror={mirror} time={@time}/> }
       <Lamp lantern={game.room.lantern} is_lit={game.is_shining}/>
       <Marks marks={game.earlier_marks}/>

@@ -31,6 +31,10 @@ pub fn start_over() {
   levers.release_all()
 }
 
+pub fn ticks_between(last_frame: F64, frame: F64) -> F64 {
+  min(frame - last_frame, longest_frame_ms) * F64(ticks_per_second) / 1000.0
+}
+
 task keep_time {
   run while not @is_over
 
@@ -38,7 +42,7 @@ task keep_time {
   loop {
     frame = await Window.next_frame()
     pace = if levers.is_hurrying { hurried_pace } else { 1.0 }
-    @ticks_due += pace * min(frame - last_frame, longest_frame_ms) * F64(ticks_per_second) / 1000.0
+    @ticks_due += pace * ticks_between(last_frame, frame)
     last_frame = frame
     while @ticks_due >= 1.0 {
       @ticks_due -= 1.0

@@ -1,0 +1,39 @@
+// A finished attempt, cut for replaying. It holds the very threads that were counted, so a replay
+// can't disagree with the score.
+import ./attempt { Attempt }
+import ./geometry { Vector }
+import ./ledger { Bit }
+import ./thread { Thread }
+
+const lead_in = 40
+const lingering = 200
+
+pub data Reel { collected: List<Bit>, lost: List<Bit>, from: Int, to: Int }
+
+pub fn Reel.new(attempt: Attempt) -> Reel {
+  Reel {
+    collected: attempt.bits.filter(bit => bit.state_at(attempt.now) == :collected),
+    lost: attempt.bits.filter(bit => bit.state_at(attempt.now) == :lost),
+    from: (attempt.bits.first()?.fired_at else 0) - lead_in,
+    to: attempt.now + lingering,
+  }
+}
+
+// The first moment from `time` on that's worth watching. That skips the wait between one ribbon and
+// the next, and goes round again at the end.
+pub fn Reel.next_scene(self, time: F64) -> F64 {
+  var next = F64.infinity()
+  for bits in [@collected[..], @lost[..]] {
+    if bits.first_where(bit => time < F64(bit.settles_at() + lingering)) is some(bit) {
+      next = min(next, max(time, F64(bit.fired_at - lead_in)))
+    }
+  }
+
+  if next.is_finite() { next } else { F64(@from) }
+}
+
+// The corners of a thread, as far as its light has got.
+pub fn traced(thread: Thread, time: F64) -> List<Vector> {
+  corners = thread.legs.filter(leg => leg.time <= time).map(leg => leg.start)
+  if corners.is_empty() { [] } else { corners + [thread.position_at(min(time, thread.ends_at))] }
+}

@@ -1,0 +1,23 @@
+import ./samples { corner_room, play, tested_corner }
+import ./tested_room { Firing }
+
+test "a replay skips the wait between ribbons, and goes round again" {
+  // These end at about 428, 2350 and 3984, and the second is lost.
+  firings = [
+    Firing { from: 100, to: 140 },
+    Firing { from: 1900, to: 1901 },
+    Firing { from: 3690, to: 3701 },
+  ]
+  cut = Reel(play(tested_corner(), firings, 3990))
+  expect [60.0, 500.0, 700.0, 3400.0, 4100.0, 4190.0].map(time => cut.next_scene(time))
+    == [60.0, 500.0, 1860.0, 3650.0, 4100.0, 60.0]
+}
+
+test "a thread is traced from the lantern, by the mirror, to the ruby's edge" {
+  path = thread.follow(corner_room(), 100)
+  expect traced(path, 99.0) == []
+  expect rounded(traced(path, 200.0)) == [(-316.0, 0.0), (-172.0, 0.0)]
+  expect rounded(traced(path, 900.0)) == [(-316.0, 0.0), (-28.0, 0.0), (-28.0, 120.0)]
+}
+
+fn rounded(points: [Vector]) -> List<(F64, F64)> { points.map(it => (it.x.round(), it.y.round())) }

@@ -1,0 +1,77 @@
+// Plays a finished attempt again and again, with the threads that reached the ruby in gold.
+import icons { Icon }
+import ./clockwork { ticks_per_second }
+import ./game
+import ./light { Light }
+import ./reel { Reel, traced }
+import ./shapes { line }
+
+// Threads that are fired a tick apart would blur into one sheet, so only some are drawn.
+const thread_spacing = 3
+
+live cut = Reel(game.attempt)
+var position: F64? = none
+var is_paused = false
+
+// The instant that the picture shows.
+pub live time = if game.is_over { @position else game.time } else { game.time }
+
+// A replay begins at its end, so that the player first sees the ruby as they left it.
+task rewind {
+  restart on game.is_over
+
+  @position = none
+  @is_paused = false
+}
+
+task roll {
+  run while game.is_over and not @is_paused
+
+  var last_frame = await Window.next_frame()
+  loop {
+    frame = await Window.next_frame()
+    @position = @cut.next_scene(@time + game.ticks_between(last_frame, frame))
+    last_frame = frame
+  }
+}
+
+fn seek(tick: Int) {
+  @is_paused = true
+  @position = F64(tick)
+}
+
+pub view Highlights() {
+  live threads = @cut.collected.chunks(thread_spacing).map(bits => traced(bits[0].thread, @time))
+
+  <g class="wasted"><Light bits={@cut.lost} time={@time}/></g>
+  <path
+    class="threads"
+    d={@threads.filter(corners => not corners.is_empty()).map(corners => line(corners)).join("")}
+  />
+  <g class="successful"><Light bits={@cut.collected} time={@time}/></g>
+}
+
+pub view Scrubber() {
+  live tick = @time.to_int_clamped()
+  live seconds = F64(@tick - @cut.from) / F64(ticks_per_second)
+
+  <div class="scrubber">
+    <button
+      aria-label={if @is_paused { "Play the replay" } else { "Pause the replay" }}
+      on.click={@is_paused = not @is_paused}
+    >
+      <Icon name={if @is_paused { icons.play } else { icons.pause }}/>
+    </button>
+    <label>
+      "Replay"
+      <input
+        type="range"
+        min={@cut.from}
+        max={@cut.to}
+        value={@tick}
+        aria-valuetext="{@seconds.to_fixed(1)} seconds"
+        on.input={seek(value)}
+      />
+    </label>
+  </div>
+}

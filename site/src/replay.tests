@@ -1,0 +1,63 @@
+import test_tabs { BrowserTab, css, wait }
+import ./player { attribute, counts, fire, open_game }
+
+with test_tabs
+
+// The bits from 251 to 296 are lost, and those from 297 to 380 are collected.
+fn finished_game() -> BrowserTab {
+  tab = open_game()
+  fire(tab, after: 2500ms, hold: 1300ms)
+  wait(5s)
+  tab
+}
+
+fn beads(tab: BrowserTab, group: Str) -> Int {
+  attribute(tab, "{group} .core", "d").bytes.count(letter => letter is 'M' | 'L')
+}
+
+test "the replay tells the successful light from the wasted" {
+  tab = finished_game()
+  tab.type("Replay", "500")
+  expect beads(tab, ".successful") == 84 and beads(tab, ".wasted") == 46
+  expect attribute(tab, ".mirror", "transform").ends_with("rotate(151.00)")
+  expect tab.count(css(".ruby.full")) == 0
+
+  // The score stays as it ended.
+  expect counts(tab) == [84, 46, 0, 270]
+}
+
+test "each gold thread runs from the lantern to the ruby" {
+  tab = finished_game()
+  expect tab.count(css(".ruby.full")) == 1
+  drawing = attribute(tab, ".threads", "d")
+  threads = drawing.split('M').list()
+  expect threads[1..].size == 84 / 3
+  for thread in threads[1..] {
+    (x, y) = (thread.cut_last('L').1 else "").cut(' ')
+    from_ruby = ((x.to_float() else 0.0) - 130.0).hypot((y?.to_float() else 0.0) + 32.0)
+    expect thread.starts_with("-305.2 -81.8L") and from_ruby.is_near(52.0, 0.1)
+  }
+}
+
+test "seeking pauses the replay, and Play goes on from there" {
+  tab = finished_game()
+  tab.type("Replay", "300")
+  wait(1s)
+  expect tab.value("Replay") == "300"
+  tab.click("Play the replay")
+  wait(1s)
+  tab.click("Pause the replay")
+  wait(1s)
+  expect tab.value("Replay") == "400"
+}
+
+test "a paused replay leaves nothing behind for the next attempt" {
+  tab = finished_game()
+  tab.type("Replay", "300")
+  tab.click("Try again")
+  expect tab.count(css(".threads")) == 0
+  fire(tab, after: 3100ms, hold: 800ms)
+  wait(4s)
+  expect tab.is_visible("Pause the replay") and tab.count(css(".ruby.full")) == 1
+  expect counts(tab) == [80, 0, 0, 320]
+}
