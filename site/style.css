@@ -42,3 +42,8 @@ button:where([aria-pressed="true"]) { border-color: var(--gold); color: var(--br
 .tools { display: flex; flex-wrap: wrap; gap: 0.4rem }
 .tools button { flex: auto; touch-action: none }
 .chief { border-color: var(--gold); color: #21140a; background: linear-gradient(#f3d799, #c99e50); font-weight: 600 }
+
+dialog { width: 40rem; max-width: calc(100vw - 1.5rem); border: 1px solid var(--brass); color: var(--ivory); background: #161020 }
+dialog::backdrop { background: #05040bb0 }
+dialog header { display: flex; justify-content: space-between; align-items: center }
+dialog h2 { margin: 0; color: var(--gold); font-size: 1.5rem; font-weight: 400 }

@@ -1,10 +1,21 @@
+import icons { Icon }
 import ./board { Board }
 import ./controls { Controls }
 import ./game
 import ./gauges { Gauges }
 import ./levers
 import ./replay { Scrubber }
+import ./tray { RoomHeading, Tray }
 import ./verdict { Verdict }
+
+type Sheet = tray
+
+var sheet: Sheet? = none
+
+fn show(sheet: Sheet?) {
+  @sheet = sheet
+  game.set_paused(sheet is not none)
+}
 
 fn press_key(event: KeyEvent) {
   if game.is_over {
@@ -32,6 +43,7 @@ view Page() {
     <h1>"Slow Light " <em>"for a Ruby"</em></h1>
     <div class="stage"><Board/></div>
     <div class="panel">
+      <RoomHeading/>
       <Gauges/>
       if game.is_over {
         <Verdict/>
@@ -39,6 +51,10 @@ view Page() {
       } else {
         <Controls/>
       }
+      <nav class="tools">
+        <button on.click={show(:tray)}><Icon name={icons.gem}/>"Rooms"</button>
+      </nav>
     </div>
+    if @sheet == :tray { <Tray on.close={show(none)}/> }
   </main>
 }

@@ -1,8 +1,10 @@
 // What's being played, and the clock that drives it.
+import storage
 import ./attempt { Attempt }
 import ./clockwork { ticks_per_second }
 import ./levers
 import ./marks { Mark, marks }
+import ./progress { Progress }
 import ./rooms
 
 // A hidden tab gets no frames, so a longer gap than this counts as a pause.
@@ -10,7 +12,11 @@ const longest_frame_ms = 250.0
 
 const hurried_pace = 4.0
 
-pub var attempt = Attempt(rooms.open(1) else panic("the first room failed its test"))
+live saved = storage.slot("progress", Progress())
+pub live records = @saved.value
+
+pub var number = min(@records.first_unfilled(1), rooms.designed_count)
+pub var attempt = new_attempt(@number)
 pub live room = @attempt.place.room
 pub live tally = @attempt.tally()
 pub live can_fire = @attempt.can_fire()
@@ -24,6 +30,25 @@ pub live time = F64(@attempt.now) + @ticks_due
 // What earlier attempts at this room found out.
 pub var earlier_marks: List<Mark> = []
 
+var is_paused = false
+
+fn new_attempt(number: Int) -> Attempt {
+  Attempt(rooms.open(number) else panic("room {number} failed its test"))
+}
+
+pub fn enter(number: Int) {
+  start_over()
+  if number == @number { return }
+  @number = number
+  @attempt = new_attempt(number)
+  @earlier_marks = []
+}
+
+pub fn set_paused(is_paused: Bool) {
+  @is_paused = is_paused
+  levers.release_all()
+}
+
 pub fn start_over() {
   @earlier_marks += marks(@attempt.bits, @attempt.now).filter(mark => mark.state != :traveling)
   @attempt = Attempt(@attempt.place)
@@ -36,7 +61,7 @@ pub fn ticks_between(last_frame: F64, frame: F64) -> F64 {
 }
 
 task keep_time {
-  run while not @is_over
+  run while not @is_over and not @is_paused
 
   var last_frame = await Window.next_frame()
   loop {
@@ -47,6 +72,13 @@ task keep_time {
     while @ticks_due >= 1.0 {
       @ticks_due -= 1.0
       @attempt.tick(levers.is_firing)
+      if @is_over { return finish() }
     }
   }
+}
+
+fn finish() {
+  if not @attempt.is_ruby_full() { return }
+  (filled, waste) = (@number, @tally.waste())
+  @saved.change(it => it.add(filled, waste))
 }

@@ -26,3 +26,8 @@ pub fn counts(tab: BrowserTab) -> List<Int> {
 pub fn attribute(tab: BrowserTab, selector: Str, name: Str) -> Text {
   tab.attribute(css(selector), name) else panic("{selector} has no {name}")
 }
+
+pub fn choose_room(tab: BrowserTab, title: Str) {
+  tab.click("Rooms")
+  tab.click(css(".tray button span", text: title))
+}

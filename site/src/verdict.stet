@@ -6,6 +6,7 @@ import ./ledger { Grade, grade }
 pub view Verdict() {
   live is_full = game.attempt.is_ruby_full()
   live earned = grade(game.tally.waste())
+  live is_content = @is_full and @earned != :cloudy
 
   <section class="verdict" role="status">
     if @is_full {
@@ -23,9 +24,22 @@ pub view Verdict() {
       }
     </p>
     <div class="tools">
-      <button class="chief" autofocus on.click={game.start_over()}>
+      <button
+        class.chief={not @is_content}
+        autofocus={not @is_content}
+        on.click={game.start_over()}
+      >
         <Icon name={icons.rotate_ccw}/>"Try again"
       </button>
+      if @is_full {
+        <button
+          class.chief={@is_content}
+          autofocus={@is_content}
+          on.click={game.enter(game.number % 12 + 1)}
+        >
+          "Next room"<Icon name={icons.arrow_right}/>
+        </button>
+      }
     </div>
   </section>
 }

@@ -1,0 +1,44 @@
+// The name of the room, and the tray from which to choose another.
+import icons { Icon }
+import widgets/dialog
+import ./game
+import ./ledger { grade }
+import ./rooms { designed_count }
+import ./verdict { Gems }
+
+pub view RoomHeading() {
+  <hgroup>
+    <p class="place">
+      "Room {game.number}"
+      if game.records.best(game.number) is some(waste) { " · your best wasted {waste}%" }
+    </p>
+    <h2>{rooms.title(game.number)}</h2>
+    <p class="advice">{rooms.advice(game.number)}</p>
+  </hgroup>
+}
+
+pub view Tray(on.close) {
+  <dialog.Dialog aria-label="The jeweler's tray" on.close={on.close()}>
+    <header>
+      <h2>"The jeweler's tray"</h2>
+      <button aria-label="Close" on.click={on.close()}><Icon name={icons.x}/></button>
+    </header>
+    <div class="tray">
+      for number in 1..=designed_count { <Slot number={number} on.choose={on.close()}/> }
+    </div>
+  </dialog.Dialog>
+}
+
+view Slot(number: Int, on.choose) {
+  <button
+    aria-current={number == game.number}
+    on.click={
+      game.enter(number)
+      on.choose()
+    }
+  >
+    <small>"Room {number}"</small>
+    <span>{rooms.title(number)}</span>
+    <Gems count={game.records.best(number).map(waste => grade(waste).gems) else 0}/>
+  </button>
+}

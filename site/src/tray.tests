@@ -1,0 +1,78 @@
+import test_tabs { BrowserTab, css, wait }
+import ./player { attribute, choose_room, counts, fire, open_game }
+
+with test_tabs
+
+fn heading(tab: BrowserTab) -> List<Text> { tab.texts(css(".place, hgroup h2")) }
+
+test "filling a ruby leads on to the next room, where a reload picks up" {
+  tab = open_game()
+  fire(tab, after: 3s, hold: 1s)
+  wait(4s)
+  tab.click("Next room")
+  expect heading(tab) == ["Room 2", "The Pendulum"]
+  expect counts(tab) == [0, 0, 0, 400] and tab.count(css(".mark")) == 0
+  tab.reload()
+  expect heading(tab) == ["Room 2", "The Pendulum"]
+  tab.click("Rooms")
+  expect tab.count(css(".tray .earned")) == 3
+  expect tab.count(css(".tray button:first-child .earned")) == 3
+}
+
+test "only a better attempt replaces a room's best" {
+  tab = open_game()
+  for (start, best) in [(1s, 66), (2800ms, 14), (2s, 14)] {
+    fire(tab, after: start, hold: 4s - start)
+    wait(6s)
+    expect heading(tab)[0] == "Room 1 · your best wasted {best}%"
+    tab.click("Try again")
+  }
+}
+
+test "an attempt that runs out of light isn't recorded" {
+  tab = open_game()
+  fire(tab, after: 4s, hold: 4s)
+  wait(7s)
+  expect tab.is_visible("Try again") and not tab.is_visible("Next room")
+  expect heading(tab)[0] == "Room 1"
+}
+
+test "opening the tray cuts the ribbon and stops the clock" {
+  tab = open_game()
+  tab.key_down("space")
+  wait(500ms)
+  hand = attribute(tab, ".hand", "transform")
+  tab.click("Rooms")
+  wait(10s)
+  expect attribute(tab, ".hand", "transform") == hand
+  tab.click("Close")
+  wait(1s)
+  expect counts(tab) == [0, 0, 50, 350] and attribute(tab, ".hand", "transform") != hand
+}
+
+test "light doesn't follow the player into another room" {
+  tab = open_game()
+  fire(tab, after: 3s, hold: 1s)
+  choose_room(tab, "Grand Complication")
+  wait(5s)
+  expect heading(tab) == ["Room 12", "Grand Complication"]
+  expect counts(tab) == [0, 0, 0, 400] and tab.count(css(".mirror")) == 5
+}
+
+test "two tabs that are played at once keep each other's records" {
+  first = open_game()
+  second = open_game()
+  choose_room(second, "The Pendulum")
+  fire(first, after: 3s, hold: 800ms)
+  fire(second, after: 100ms, hold: 800ms)
+  wait(7s)
+  first.reload()
+  expect heading(first) == ["Room 3", "The Ratchet"]
+}
+
+test "progress that can't be read starts the game afresh" {
+  tab = open_game()
+  tab.store(:local, "progress", "[oops")
+  tab.reload()
+  expect heading(tab) == ["Room 1", "The First Mirror"]
+}
