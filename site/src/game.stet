@@ -15,7 +15,7 @@ const hurried_pace = 4.0
 live saved = storage.slot("progress", Progress())
 pub live records = @saved.value
 
-pub var number = min(@records.first_unfilled(1), rooms.designed_count)
+pub var number = @records.first_unfilled(1)
 pub var attempt = new_attempt(@number)
 pub live room = @attempt.place.room
 pub live tally = @attempt.tally()

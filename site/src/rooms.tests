@@ -4,13 +4,13 @@ import ./thread { follow }
 fn opened(number: Int) -> TestedRoom { open(number) else panic("room {number} failed its test") }
 
 test "each room's tested firing, when it's played, fills the ruby with no waste" {
-  place = opened(each(1..=12))
+  place = opened(each(1..=24))
   attempt = play(place, [place.firing], 2000)
   expect attempt.is_over() and attempt.is_ruby_full() and attempt.tally().lost == 0
 }
 
 test "each room is tidy, and leaves a fifth of a second for human hands" {
-  place = opened(each(1..=12))
+  place = opened(each(1..=24))
   expect place.room.is_tidy()
   expect place.firing.to - place.firing.from >= place.room.capacity + 20
   expect place.firing.from >= 150
@@ -38,3 +38,9 @@ test "the light does what each room's advice says" {
 }
 
 expect open(0) is none
+
+test "a dream is the same each time, and differs from the next" {
+  expect opened(13).room == opened(13).room
+  expect opened(13).room != opened(16).room
+  expect [13, 14, 15].map(number => opened(number).room.mirrors.size) == [2, 3, 4]
+}

@@ -24,7 +24,9 @@ pub view Tray(on.close) {
       <button aria-label="Close" on.click={on.close()}><Icon name={icons.x}/></button>
     </header>
     <div class="tray">
-      for number in 1..=designed_count { <Slot number={number} on.choose={on.close()}/> }
+      for number in 1..=game.records.first_unfilled(designed_count + 1) {
+        <Slot number={number} on.choose={on.close()}/>
+      }
     </div>
   </dialog.Dialog>
 }

@@ -76,3 +76,20 @@ test "progress that can't be read starts the game afresh" {
   tab.reload()
   expect heading(tab) == ["Room 1", "The First Mirror"]
 }
+
+test "the dreams follow the last room, and the tray offers one more than have been filled" {
+  tab = open_game()
+  choose_room(tab, "Grand Complication")
+  fire(tab, after: 3500ms, hold: 700ms)
+  wait(13s)
+  tab.click("Next room")
+  expect heading(tab) == ["Room 13", "Dream No. 1"]
+
+  firing = rooms.open(13)?.firing else panic("the first dream failed its test")
+  (first_frame, last_frame) = (firing.from / 10 + 1, firing.to / 10 - 1)
+  fire(tab, after: 100ms * first_frame, hold: 100ms * (last_frame - first_frame))
+  wait(12s)
+  expect tab.texts(css("h3")) == ["Flawless"]
+  tab.click("Rooms")
+  expect tab.is_visible("Dream No. 2") and tab.count(css(".tray button")) == 14
+}

@@ -35,7 +35,7 @@ pub view Verdict() {
         <button
           class.chief={@is_content}
           autofocus={@is_content}
-          on.click={game.enter(game.number % 12 + 1)}
+          on.click={game.enter(game.number + 1)}
         >
           "Next room"<Icon name={icons.arrow_right}/>
         </button>
