@@ -4,6 +4,7 @@ import ./game
 import ./ledger
 import ./levers
 import ./light { Light }
+import ./loupe
 import ./marks { marks }
 import ./pieces { Glass, Lamp, Onyx, Ruby, Works }
 import ./replay
@@ -27,6 +28,7 @@ pub view Board() {
       if game.is_over {
         <replay.Highlights/>
       } else {
+        if loupe.is_in_use { <loupe.Forecast/> }
         <Light bits={game.attempt.bits} time={@time}/>
       }
       for i, mirror in game.room.mirrors key i { <Glass mirror={mirror} time={@time}/> }

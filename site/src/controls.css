@@ -17,3 +17,5 @@
 }
 
 .fire[aria-disabled="true"] { border-color: var(--rule); color: var(--faded); background: #1e1220; box-shadow: none; opacity: 1 }
+
+.tip { margin: 0; color: var(--faded); font-size: 0.95rem; line-height: 1.35; text-align: center }

@@ -2,6 +2,7 @@
 import icons { Icon }
 import ./game
 import ./levers { HoldButton }
+import ./loupe { LoupeButton }
 
 pub view Controls() {
   <HoldButton
@@ -23,5 +24,13 @@ pub view Controls() {
       <Icon name={icons.fast_forward}/>"Hold to hurry"
     </HoldButton>
     <button on.click={game.start_over()}><Icon name={icons.rotate_ccw}/>"Start over"</button>
+    <LoupeButton/>
   </div>
+  <p class="tip">
+    if loupe.is_in_use {
+      "Hold the red button while the hand crosses the gold on the rim. The dots show where light would go if it left now."
+    } else {
+      "Try a long ribbon. The rim turns gold at the times that worked, and stays marked when you start over."
+    }
+  </p>
 }

@@ -1,0 +1,44 @@
+// The jeweler's loupe is a hint. It shows the path that light would take if it were fired now, each
+// mirror as that light would find it, and the room's tested firing.
+import icons { Icon }
+import ./dial { arc }
+import ./game
+import ./reel { traced }
+import ./shapes { line, placement }
+import ./thread { follow }
+
+var choice: Bool? = none
+
+// Unless the player has chosen, it's used only in the first room, where it explains the game.
+pub live is_in_use = @choice else (game.number == 1)
+
+pub fn toggle() { @choice = not @is_in_use }
+
+pub view LoupeButton() {
+  <button aria-pressed={@is_in_use} on.click={toggle()}><Icon name={icons.search}/>"Hint"</button>
+}
+
+pub view Forecast() {
+  live thread = follow(game.room, game.attempt.now + 1)
+  live firing = game.attempt.place.firing
+
+  <path class="window" d={arc(@firing.from, @firing.to, 392.0)}/>
+  if game.can_fire {
+    <g class="forecast" class.good={@thread.ending == :ruby}>
+      <path class="course" d={line(traced(@thread, @thread.ends_at))}/>
+      for i, leg in @thread.legs key i {
+        index = leg.mirror else continue
+        mirror = game.room.mirrors[index]
+        <rect
+          class="phantom"
+          x={-mirror.reach}
+          y="-3"
+          width={2.0 * mirror.reach}
+          height="6"
+          rx="3"
+          transform={placement(mirror.pivot, degrees: mirror.angle_at(leg.time))}
+        />
+      }
+    </g>
+  }
+}
