@@ -35,3 +35,8 @@ h1 em { color: #ff6079 }
   .panel { gap: 0.6rem; min-height: 0; padding: 0 }
   h1 { font-size: 1.5rem; text-align: center }
 }
+
+@media (orientation: landscape) and (max-height: 620px) {
+  .panel { gap: 0.5rem; min-height: 0; padding-top: 0.3rem }
+  h1 { font-size: 1.4rem }
+}

@@ -1,23 +1,40 @@
 import icons { Icon }
+import widgets/shortcuts
 import ./board { Board }
 import ./controls { Controls }
 import ./game
 import ./gauges { Gauges }
+import ./help { Help, Shortcut }
 import ./levers
+import ./loupe
 import ./replay { Scrubber }
 import ./tray { RoomHeading, Tray }
 import ./verdict { Verdict }
 
-type Sheet = tray
+type Sheet = tray | help
 
 var sheet: Sheet? = none
+var listener = shortcuts.Listener()
 
 fn show(sheet: Sheet?) {
   @sheet = sheet
   game.set_paused(sheet is not none)
 }
 
+fn obey(shortcut: Shortcut) {
+  match shortcut {
+    :start_over => game.start_over()
+    :hint => loupe.toggle()
+    :tray => show(:tray)
+    :help => show(:help)
+  }
+}
+
 fn press_key(event: KeyEvent) {
+  if not event.repeat and @listener.press(event, help.commands) is some(shortcut) {
+    return obey(shortcut)
+  }
+
   if game.is_over {
     // A key that's still down from firing mustn't press the button that has just been given the
     // focus.
@@ -26,7 +43,11 @@ fn press_key(event: KeyEvent) {
   }
 
   match event.key {
-    " " => levers.press_key(event, :fire)
+    " " => {
+      // Otherwise letting go could press whichever button was last used.
+      Window.focus("fire")
+      levers.press_key(event, :fire)
+    }
     "ArrowRight" => levers.press_key(event, :hurry)
     else => return
   }
@@ -53,8 +74,10 @@ view Page() {
       }
       <nav class="tools">
         <button on.click={show(:tray)}><Icon name={icons.gem}/>"Rooms"</button>
+        <button on.click={show(:help)}><Icon name={icons.book_open}/>"How to play"</button>
       </nav>
     </div>
     if @sheet == :tray { <Tray on.close={show(none)}/> }
+    if @sheet == :help { <Help on.close={show(none)}/> }
   </main>
 }

@@ -1,11 +1,46 @@
-import test_tabs { css, open_tab, wait }
+import test_tabs { css, role, wait }
+import ./player { counts, fire, fire_button, open_game }
 
 with test_tabs
 
 test "the first room's mirror turns by fifteen degrees a second" {
-  tab = open_tab("/")
+  tab = open_game()
   expect tab.attribute(css(".mirror"), "transform") == "translate(24.0 108.0) rotate(76.00)"
-  tab.set_frame_rate(10)
   wait(2s)
   expect tab.attribute(css(".mirror"), "transform") == "translate(24.0 108.0) rotate(106.00)"
+}
+
+test "each key in the help does what it says" {
+  tab = open_game()
+  fire(tab, after: 0s, hold: 1s)
+  tab.press("s")
+  expect counts(tab) == [0, 0, 0, 400]
+  tab.press("h")
+  expect tab.attribute("Hint", "aria-pressed") == "false"
+  tab.press("r")
+  expect tab.is_visible(role(:dialog, "The jeweler's tray"))
+  tab.press("escape")
+  tab.press("?")
+  expect tab.is_visible(role(:dialog, "The jeweler's dream"))
+  tab.press("escape")
+  fire(tab, after: 100ms, hold: 200ms)
+  expect counts(tab) == [0, 0, 20, 380]
+}
+
+test "the watch and its button fit on the screen together" {
+  set_time_limit(120s)
+  (width, height) = each((360, 640), (820, 1180), (844, 390), (1366, 650))
+  tab = open_game()
+  tab.resize(width, height)
+  expect not tab.overflows_horizontally(css("html"))
+  (watch, button) = (tab.bounding_box(css(".board")), tab.bounding_box(fire_button))
+  expect not watch.overlaps(button)
+  expect max(watch.y + watch.height, button.y + button.height) <= F64(height)
+}
+
+test "pressing things at random breaks nothing" {
+  set_time_limit(120s)
+  tab = open_game()
+  tab.run_random_steps(60)
+  expect counts(tab).sum() == 400
 }

@@ -7,6 +7,7 @@ import ./loupe { LoupeButton }
 pub view Controls() {
   <HoldButton
     lever={:fire}
+    id="fire"
     class="fire"
     aria-pressed={game.is_shining}
     aria-disabled={not game.can_fire}

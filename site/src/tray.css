@@ -1,4 +1,4 @@
-hgroup { display: grid; gap: 0.1rem; padding-top: 1rem; border-top: 1px solid var(--rule) }
+hgroup { order: -2; display: grid; gap: 0.1rem; padding-top: 1rem; border-top: 1px solid var(--rule) }
 hgroup h2 { margin: 0; font-size: 1.5rem; font-weight: 400 }
 .place { margin: 0; color: var(--gold); font-size: 0.75rem; letter-spacing: 0.14em; text-transform: uppercase }
 .advice { min-height: 2.7em; margin: 0; color: var(--faded); font-size: 1rem; font-style: italic; line-height: 1.35 }

@@ -1,0 +1,2 @@
+p { color: var(--faded) }
+b { color: var(--ivory) }

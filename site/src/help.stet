@@ -1,0 +1,38 @@
+import icons { Icon }
+import widgets/dialog
+import widgets/shortcuts { Command }
+import ./ledger { Grade }
+
+pub type Shortcut = start_over | hint | tray | help
+
+pub const commands: List<Command<Shortcut>> = [
+  Command { id: Shortcut.start_over, label: "Start over", keys: "s" },
+  Command { id: Shortcut.hint, label: "Show or hide the hint", keys: "h" },
+  Command { id: Shortcut.tray, label: "Choose a room", keys: "r" },
+  Command { id: Shortcut.help, label: "Read this again", keys: "?" },
+]
+
+pub view Help(on.close) {
+  <dialog.Dialog aria-label="The jeweler's dream" on.close={on.close()}>
+    <header>
+      <h2>"The jeweler's dream"</h2>
+      <button aria-label="Close" on.click={on.close()}><Icon name={icons.x}/></button>
+    </header>
+    <p>
+      <b>"Light crawls here. "</b>
+      "Hold the red button, the watch or Space to let out a ribbon, and let go to cut it. Each bit "
+      "of it meets a mirror as that mirror lies when the bit arrives."
+    </p>
+    <p>
+      <b>"The rim remembers. "</b>
+      "The clockwork repeats with each turn of the hand. A time turns gold if its light reached "
+      "the ruby, and gray if it was lost on the wall or a black onyx. Hold → to hurry the hand."
+    </p>
+    <p>
+      <b>"Waste little. "</b>
+      "Fill the ruby before the lantern runs dry. It's bright if you lose no more than "
+      "{Grade.bright.most_waste}% of what you let out, and flawless at {Grade.flawless.most_waste}%."
+    </p>
+    <shortcuts.Sheet commands={commands}/>
+  </dialog.Dialog>
+}
