@@ -18,8 +18,8 @@ main {
 
 .panel { grid-area: panel; display: grid; align-content: start; gap: 1rem; min-height: 31rem; padding-top: 1rem }
 
-nav button { border-color: transparent; color: var(--faded); background: none; box-shadow: none }
-nav button:hover { color: var(--bright-gold) }
+.quiet { border-color: transparent; color: var(--faded); background: none; box-shadow: none }
+.quiet:hover { color: var(--bright-gold) }
 
 h1 { grid-area: title; margin: 0; font-size: 2.05rem; font-weight: 400; letter-spacing: 0 }
 h1 em { color: #ff6079 }

@@ -8,6 +8,7 @@ import ./help { Help, Shortcut }
 import ./levers
 import ./loupe
 import ./replay { Scrubber }
+import ./sound { SoundButton }
 import ./tray { RoomHeading, Tray }
 import ./verdict { Verdict }
 
@@ -73,8 +74,11 @@ view Page() {
         <Controls/>
       }
       <nav class="tools">
-        <button on.click={show(:tray)}><Icon name={icons.gem}/>"Rooms"</button>
-        <button on.click={show(:help)}><Icon name={icons.book_open}/>"How to play"</button>
+        <button class="quiet" on.click={show(:tray)}><Icon name={icons.gem}/>"Rooms"</button>
+        <button class="quiet" on.click={show(:help)}>
+          <Icon name={icons.book_open}/>"How to play"
+        </button>
+        <SoundButton class="quiet"/>
       </nav>
     </div>
     if @sheet == :tray { <Tray on.close={show(none)}/> }
