@@ -1,4 +1,4 @@
-import test_tabs { css, open_blank_tab, wait }
+import test_tabs { css, wait }
 import ./player { attribute, counts, fire, fire_button, open_game }
 
 with test_tabs
@@ -40,10 +40,7 @@ test "two holds at once make one ribbon, which the last to let go cuts" {
 }
 
 test "a touch that the browser takes away cuts the ribbon" {
-  tab = open_blank_tab()
-  tab.add_touch_screen()
-  tab.visit("/")
-  tab.set_frame_rate(10)
+  tab = open_game(has_touch: true)
   tab.finger_down(fire_button, 40.0, 20.0)
   wait(300ms)
   tab.cancel_touch()

@@ -1,12 +1,16 @@
 // Steps that the page tests share. In the first room, the bits that are fired from tick 297 to 411
 // reach the ruby, about 350 ticks later, and it takes 65 of them to fill it.
-import test_tabs { BrowserTab, css, open_tab, wait }
+import test_tabs { BrowserTab, css, open_blank_tab, wait }
 
 pub const fire_button = "Hold to let out light"
 
-// At ten frames a second, each frame is exactly ten ticks.
-pub fn open_game() -> BrowserTab {
-  tab = open_tab("/")
+// At ten frames a second, each frame is exactly ten ticks. The sound is off, since the simulated
+// browser has none, and a test that needs Chromium is much slower.
+pub fn open_game(has_touch: Bool = false) -> BrowserTab {
+  tab = open_blank_tab()
+  if has_touch { tab.add_touch_screen() }
+  tab.store(:local, "sound", "false")
+  tab.visit("/")
   tab.set_frame_rate(10)
   tab
 }

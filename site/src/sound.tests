@@ -1,10 +1,21 @@
-import test_tabs
-import ./player { open_game }
+import test_tabs { css, open_tab, wait }
+import ./player { fire, open_game }
 
-test "sound stays off once it's turned off" with test_tabs {
-  tab = open_game()
+with test_tabs
+
+test "sound stays off once it's turned off" {
+  tab = open_tab("/")
   expect tab.attribute("Sound", "aria-pressed") == "true"
   tab.click("Sound")
   tab.reload()
   expect tab.attribute("Sound", "aria-pressed") == "false"
+}
+
+test "a room can be played through with the sound on" {
+  set_time_limit(120s)
+  tab = open_game()
+  tab.click("Sound")
+  fire(tab, after: 3s, hold: 1s)
+  wait(4s)
+  expect tab.texts(css("h3")) == ["Flawless"]
 }
