@@ -29,7 +29,7 @@ pub view Controls() {
   </div>
   <p class="tip">
     if loupe.is_in_use {
-      "Hold the red button while the hand crosses the gold on the rim. The dots show where light would go if it left now."
+      "Hold the button or Space while the white hand crosses the gold. The dots show where light would go if it left now."
     } else {
       "Try a long ribbon. The rim turns gold at the times that worked, and stays marked when you start over."
     }

@@ -3,6 +3,7 @@ import icons { Icon }
 import widgets/dialog
 import ./game
 import ./ledger { grade }
+import ./miniature { Miniature }
 import ./rooms { designed_count }
 import ./verdict { Gems }
 
@@ -18,7 +19,7 @@ pub view RoomHeading() {
 }
 
 pub view Tray(on.close) {
-  <dialog.Dialog aria-label="The jeweler's tray" on.close={on.close()}>
+  <dialog.Dialog aria-label="The jeweler's tray" class="wide-sheet" on.close={on.close()}>
     <header>
       <h2>"The jeweler's tray"</h2>
       <button aria-label="Close" on.click={on.close()}><Icon name={icons.x}/></button>
@@ -32,6 +33,8 @@ pub view Tray(on.close) {
 }
 
 view Slot(number: Int, on.choose) {
+  live gems = game.records.best(number).map(waste => grade(waste).gems) else 0
+
   <button
     aria-current={number == game.number}
     on.click={
@@ -39,8 +42,15 @@ view Slot(number: Int, on.choose) {
       on.choose()
     }
   >
-    <small>"Room {number}"</small>
+    <div class="plan">
+      // Finding a dream takes a search, which is too slow to do for a whole tray of them.
+      if number <= designed_count and rooms.open(number) is some(place) {
+        <Miniature place={place} is_filled={@gems > 0}/>
+      } else {
+        <Icon name={icons.moon_star} class="moon"/>
+      }
+    </div>
     <span>{rooms.title(number)}</span>
-    <Gems count={game.records.best(number).map(waste => grade(waste).gems) else 0}/>
+    <Gems count={@gems}/>
   </button>
 }

@@ -15,7 +15,7 @@ test "filling a ruby leads on to the next room, where a reload picks up" {
   tab.reload()
   expect heading(tab) == ["Room 2", "The Pendulum"]
   tab.click("Rooms")
-  expect tab.count(css(".tray .earned")) == 3
+  expect tab.count(css(".tray .earned")) == 3 and tab.count(css(".solution")) == 1
   expect tab.count(css(".tray button:first-child .earned")) == 3
 }
 
