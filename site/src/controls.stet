@@ -28,7 +28,9 @@ pub view Controls() {
     <LoupeButton/>
   </div>
   <p class="tip">
-    if loupe.is_in_use {
+    if not game.can_fire {
+      "The last of the light is still on its way. Hold → to hurry it."
+    } else if loupe.is_in_use {
       "Hold the button or Space while the white hand crosses the gold. The dots show where light would go if it left now."
     } else {
       "Try a long ribbon. The rim turns gold at the times that worked, and stays marked when you start over."

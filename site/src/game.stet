@@ -50,6 +50,7 @@ pub fn set_paused(is_paused: Bool) {
 }
 
 pub fn start_over() {
+  if not @is_over { record_if_filled() }
   @earlier_marks += marks(@attempt.bits, @attempt.now).filter(mark => mark.state != :traveling)
   @attempt = Attempt(@attempt.place)
   @ticks_due = 0.0
@@ -72,13 +73,15 @@ task keep_time {
     while @ticks_due >= 1.0 {
       @ticks_due -= 1.0
       @attempt.tick(levers.is_firing)
-      if @is_over { return finish() }
+      if @is_over { return record_if_filled() }
     }
   }
 }
 
-fn finish() {
+// A player who leaves a full ruby early still gets its grade, with the stray light counted.
+fn record_if_filled() {
   if not @attempt.is_ruby_full() { return }
+  while not @is_over { @attempt.tick(false) }
   (filled, waste) = (@number, @tally.waste())
   @saved.change(it => it.add(filled, waste))
 }

@@ -29,6 +29,19 @@ test "only a better attempt replaces a room's best" {
   }
 }
 
+test "leaving a full ruby early earns the same as waiting for the stray light" {
+  tab = open_game()
+  fire(tab, after: 3s, hold: 3s)
+  wait(2s)
+  expect tab.is_visible("The ruby is full")
+  choose_room(tab, "The Ratchet")
+  expect heading(tab)[0] == "Room 3"
+  choose_room(tab, "The First Mirror")
+
+  // Of the 300 bits, the 189 after tick 411 were lost.
+  expect heading(tab)[0] == "Room 1 · your best wasted 63%"
+}
+
 test "an attempt that runs out of light isn't recorded" {
   tab = open_game()
   fire(tab, after: 4s, hold: 4s)
