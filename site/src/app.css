@@ -1,10 +1,10 @@
 main {
   display: grid;
   grid-template:
-    "stage ." 1fr
+    "stage ." minmax(0, 1fr)
     "stage title" auto
     "stage panel" auto
-    "stage ." 1fr
+    "stage ." minmax(0, 1fr)
     / minmax(0, calc(100svh - 2rem)) 22rem;
   justify-content: center;
   column-gap: clamp(1.5rem, 5vw, 5rem);
