@@ -15,6 +15,11 @@ test "the button and the picture let out light while they're held, wherever they
   expect counts(tab) == [0, 0, 50, 350] and tab.count(css(".lantern.lit")) == 0
 }
 
+test "a right click, which may never be followed by a release, holds nothing" {
+  tab = open_game()
+  always(() => tab.count(css(".lantern.lit")) == 0, () => tab.right_click(fire_button))
+}
+
 test "Space and Enter both hold the button" {
   tab = open_game()
   key = each("space", "enter")

@@ -51,6 +51,15 @@ test "seeking pauses the replay, and Play goes on from there" {
   expect tab.value("Replay") == "400"
 }
 
+test "the replay goes round again, from just before the first bit was fired" {
+  tab = finished_game()
+  tab.type("Replay", attribute(tab, ".scrubber input", "max"))
+  tab.click("Play the replay")
+  expect tab.value("Replay") == "211"
+  wait(100ms)
+  expect tab.value("Replay") == "221"
+}
+
 test "a paused replay leaves nothing behind for the next attempt" {
   tab = finished_game()
   tab.type("Replay", "300")

@@ -27,6 +27,9 @@ test "only a better attempt replaces a room's best" {
     expect heading(tab)[0] == "Room 1 · your best wasted {best}%"
     tab.click("Try again")
   }
+
+  tab.click("Rooms")
+  expect tab.count(css(".tray .earned")) == 2
 }
 
 test "leaving a full ruby early earns the same as waiting for the stray light" {
