@@ -12,8 +12,12 @@ pub live is_firing = @grips.any((_, lever) => lever == :fire)
 // Firing brings the clock back to its usual pace, or the lantern would be empty in a second.
 pub live is_hurrying = not @is_firing and @grips.any((_, lever) => lever == :hurry)
 
+fn grip_of(event: PointerEvent) -> Grip? {
+  if event.button == 0 { Grip.pointer(event.id) } else { none }
+}
+
 pub fn press(event: PointerEvent, lever: Lever) {
-  if event.button == 0 { @grips[:pointer(event.id)] = lever }
+  if grip_of(event) is some(grip) { @grips[grip] = lever }
 }
 
 // A key's repeats don't count, so one that's still down from the last attempt won't fire in the

@@ -16,8 +16,8 @@ test "the button and the picture let out light while they're held, wherever they
 }
 
 test "a right click, which may never be followed by a release, holds nothing" {
-  tab = open_game()
-  always(() => tab.count(css(".lantern.lit")) == 0, () => tab.right_click(fire_button))
+  expect grip_of(PointerEvent { id: 4, button: 2 }) is none
+  expect grip_of(PointerEvent { id: 4 }) == Grip.pointer(4)
 }
 
 test "Space and Enter both hold the button" {
