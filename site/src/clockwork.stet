@@ -26,6 +26,25 @@ pub fn Motion.turn_at(self, time: F64) -> F64 {
   }
 }
 
+// The most that it turns in a tick, and the most by which that changes in a tick, in radians.
+pub fn Motion.limits(self) -> (F64, F64) {
+  half_turn_a_round = (180.0 / F64(ticks_per_round)).to_radians()
+  match self {
+    :wheel(half_turns) => (F64(half_turns).abs() * half_turn_a_round, 0.0)
+    :pendulum(reach, swings) => {
+      frequency = 2.0 * F64(swings).abs() * half_turn_a_round
+      speed = reach.abs().to_radians() * frequency
+      (speed, speed * frequency)
+    }
+    :ratchet(steps) => {
+      // The easing in `ratcheted` has a slope of at most 1.5, which changes at a rate of at most 6.
+      mean_speed = half_turn_a_round / jump_share
+      jump_ticks = jump_share * F64(ticks_per_round) / F64(steps).abs()
+      (1.5 * mean_speed, 6.0 * mean_speed / jump_ticks)
+    }
+  }
+}
+
 // Stays at a whole number for most of each step, and then eases up to the next.
 fn ratcheted(steps: F64) -> F64 {
   jump = max(0.0, (steps - steps.floor() - (1.0 - jump_share)) / jump_share)

@@ -1,3 +1,5 @@
+import ./samples { motions }
+
 fn turns_at(motion: Motion, times: [F64]) -> List<F64> {
   times.map(time => motion.turn_at(time).round_to(6))
 }
@@ -21,4 +23,15 @@ test "every mirror lies the same way a round later" (time: u16) {
   before = direction(motion.turn_at(F64(time)))
   after = direction(motion.turn_at(F64(time) + 1200.0))
   expect before.cross(after).abs() < 1e-9
+}
+
+test "a motion reaches its limits, and never passes them" {
+  motion = motions[each(0..motions.size)]
+  angles = List.filled_by(12_002, tenth => motion.turn_at(F64(tenth) / 10.0).to_radians())
+  speeds = List.filled_by(12_001, i => 10.0 * (angles[i + 1] - angles[i]))
+  accelerations = List.filled_by(12_000, i => 10.0 * (speeds[i + 1] - speeds[i]))
+  for (measured, limit) in [(speeds, motion.limits().0), (accelerations, motion.limits().1)] {
+    expect measured.all(it => it.abs() <= limit + 1e-11)
+    expect measured.any(it => it.abs() >= 0.99 * limit)
+  }
 }

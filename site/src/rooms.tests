@@ -1,7 +1,5 @@
-import ./samples { play }
+import ./samples { opened, play }
 import ./thread { follow }
-
-fn opened(number: Int) -> TestedRoom { open(number) else panic("room {number} failed its test") }
 
 test "each room's tested firing, when it's played, fills the ruby with no waste" {
   place = opened(each(1..=24))

@@ -1,9 +1,10 @@
 // Small rooms whose answers can be worked out by hand. In each, the lantern is at (-316, 0) and
 // shines to the right, and light covers 144 units a second.
 import ./attempt { Attempt }
-import ./clockwork { Mirror }
+import ./clockwork { Mirror, Motion }
 import ./geometry { Circle, Vector }
 import ./room { Lantern, Room }
+import ./rooms
 import ./tested_room { Firing, TestedRoom, try_out }
 
 // With nothing in the way, a bit reaches the ruby after 100.7 ticks.
@@ -30,6 +31,16 @@ pub fn corner_room() -> Room {
 pub fn tested_corner() -> TestedRoom {
   try_out(corner_room(), Firing { from: 52, to: 149 }) else panic("the corner room has a window")
 }
+
+// One of the game's own rooms.
+pub fn opened(number: Int) -> TestedRoom {
+  rooms.open(number) else panic("room {number} failed its test")
+}
+
+// Each kind of clockwork, both ways, from the slowest that the game has to the fastest.
+pub const motions: List<Motion> = [
+  :wheel(1), :wheel(-3), :pendulum(16.0, 2), :pendulum(-31.0, 3), :ratchet(6), :ratchet(-9),
+]
 
 // Holds the button during each firing, and stops at the tick `until`.
 pub fn play(place: TestedRoom, firings: [Firing], until: Int) -> Attempt {

@@ -10,8 +10,12 @@ pub const light_speed = 1.44
 // Light that's caught between mirrors fades at this age, so that every attempt ends.
 const lifetime = F64(20 * ticks_per_second)
 
-// Light that has just bounced is still on the glass, so the next search begins this much later.
+// A millionth of a second. Light that has just bounced is still on the glass, so the next search
+// begins this much later, and a graze that's over sooner than this isn't looked for.
 const instant = 1e-4
+
+// A bounce is timed to within this much of a tick.
+const precision = 1e-9
 
 // A straight stretch, which begins at `time`. `mirror` is the one that it leaves, if any.
 pub data Leg { time: F64, start: Vector, heading: Vector, mirror: Int? = none }
@@ -94,32 +98,52 @@ fn Leg.times_inside(self, circle: Circle) -> (F64, F64)? {
 }
 
 // Both the light and the glass are moving, so no formula says when they meet. But inside a mirror's
-// sweep, light can only change sides by meeting the glass, and this looks for that tick by tick.
+// sweep, light can only change sides by meeting the glass, and this looks for that.
 fn Leg.arrival_at(self, mirror: Mirror) -> F64? {
   (enters, leaves) = try @times_inside(mirror.sweep())
-  var early = max(enters, @time + instant)
-  side = @is_in_front(mirror, early)
-  while early < leaves {
-    late = min(early + 1.0, leaves)
-    if @is_in_front(mirror, late) != side { return @change_of_side(mirror, early, late) }
-    early = late
-  }
-
-  none
+  from = max(enters, @time + instant)
+  if not (from < leaves) { return none }
+  @change_of_side(mirror, @sighting(mirror, from), @sighting(mirror, leaves))
 }
 
-// Halves a tick in which the light changes sides, down to a billionth of it.
-fn Leg.change_of_side(self, mirror: Mirror, from: F64, to: F64) -> F64 {
-  side = @is_in_front(mirror, from)
-  var early = from, late = to
-  for _ in 0..30 {
-    middle = (early + late) / 2.0
-    if @is_in_front(mirror, middle) == side { early = middle } else { late = middle }
-  }
+// `height` is how far the light is in front of the glass, and is negative if it's behind.
+data Sighting { time: F64, height: F64 }
 
-  early
+fn Leg.sighting(self, mirror: Mirror, time: F64) -> Sighting {
+  height = direction(mirror.angle_at(time)).cross(@position_at(time) - mirror.pivot)
+  Sighting { time, height }
 }
 
-fn Leg.is_in_front(self, mirror: Mirror, time: F64) -> Bool {
-  direction(mirror.angle_at(time)).cross(@position_at(time) - mirror.pivot) > 0.0
+fn Sighting.is_in_front(self) -> Bool { @height > 0.0 }
+
+// The first time between two sightings at which the light changes sides. Even if both are on one
+// side, it may have crossed and come back, so a span is halved until that's ruled out.
+fn Leg.change_of_side(self, mirror: Mirror, early: Sighting, late: Sighting) -> F64? {
+  has_crossed = early.is_in_front() != late.is_in_front()
+  if not has_crossed and not could_graze(mirror, early, late) { return none }
+
+  time = (early.time + late.time) / 2.0
+  if late.time - early.time <= precision or not (early.time < time < late.time) {
+    return if has_crossed { early.time } else { none }
+  }
+
+  middle = @sighting(mirror, time)
+  if @change_of_side(mirror, early, middle) is some(found) { return found }
+  @change_of_side(mirror, middle, late)
+}
+
+// Whether there was time for the light to touch the glass between two sightings on one side of it.
+// At a touch its height stops falling, and t ticks away from there it's at most bend * t² / 2.
+fn could_graze(mirror: Mirror, early: Sighting, late: Sighting) -> Bool {
+  span = late.time - early.time
+  span > instant
+    and early.height.abs().sqrt() + late.height.abs().sqrt()
+      < span * (most_bend(mirror) / 2.0).sqrt()
+}
+
+// A limit on the second derivative of the light's height, anywhere in the mirror's sweep. These are
+// the Euler, centrifugal and Coriolis accelerations, as seen from the turning glass.
+fn most_bend(mirror: Mirror) -> F64 {
+  (speed, acceleration) = mirror.motion.limits()
+  (acceleration + speed * speed) * mirror.reach + 2.0 * speed * light_speed
 }

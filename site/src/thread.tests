@@ -1,5 +1,6 @@
+import ./clockwork { Motion }
 import ./room { Lantern }
-import ./samples { corner_room, open_room }
+import ./samples { corner_room, motions, open_room, opened }
 
 test "light goes straight until the ruby, an onyx or the wall stops it" {
   direct = follow(open_room(), 7)
@@ -117,4 +118,37 @@ fn check_against_model(room: Room, fired_at: Int) {
   }
 
   expect thread.end().distance_to(stopper.center).is_near(stopper.radius, 1e-6)
+}
+
+test "a graze that's over within a tick is still a bounce" {
+  (number, tick) = each((15, 501), (21, 76), (37, 885))
+  check_against_model(opened(number).room, tick)
+}
+
+test "the light's height over the glass never bends more than the search allows for" {
+  motion = motions[each(0..motions.size)]
+  mirror = Mirror { pivot: Vector {}, reach: 80.0, angle: 0.0, motion }
+  for tick in 0..1200 by 7 {
+    for bearing in 0..360 by 30 {
+      for aim in 0..360 by 45 {
+        leg = Leg {
+          time: F64(tick),
+          start: direction(F64(bearing)) * 79.8,
+          heading: direction(F64(aim)),
+        }
+
+        heights = [-0.1, 0.0, 0.1].map(offset => leg.sighting(mirror, leg.time + offset).height)
+        expect 100.0 * (heights[0] - 2.0 * heights[1] + heights[2]).abs() <= most_bend(mirror)
+      }
+    }
+  }
+}
+
+test "light that runs exactly along resting glass goes straight on" {
+  // The light is in the sweep from 158 to 242, and this ratchet rests until 480.
+  motion = each(Motion.wheel(0), Motion.ratchet(2))
+  pivot = Vector(-28.0, open_room().lantern.mouth().y)
+  edge_on = Mirror { pivot, reach: 60.0, angle: 0.0, motion }
+  thread = follow(Room { ..corner_room(), mirrors: [edge_on] }, 0)
+  expect thread.legs.size == 1 and thread.ending == :wall
 }
