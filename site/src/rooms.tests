@@ -1,3 +1,4 @@
+import ./model { check_against_model }
 import ./samples { opened, play }
 import ./thread { follow }
 
@@ -12,6 +13,20 @@ test "each room is tidy, and leaves a fifth of a second for human hands" {
   expect place.room.is_tidy()
   expect place.firing.to - place.firing.from >= place.room.capacity + 20
   expect place.firing.from >= 150
+}
+
+test "in the first forty rooms, light that's fired at any tick of a round obeys the model" {
+  set_time_limit(120s)
+  room = opened(each(1..=40)).room
+  for tick in 1..=1200 { check_against_model(room, tick) }
+}
+
+test "a later room opens too, and its light obeys the model" (beyond: u16, tick: u16) {
+  set_time_limit(120s)
+  place = opened(41 + Int(beyond))
+  expect place.room.is_tidy()
+  check_against_model(place.room, tick)
+  for tested in place.firing.from..place.firing.to { check_against_model(place.room, tested) }
 }
 
 // The different orders in which the bits of a room's tested firing meet its mirrors.

@@ -1,4 +1,5 @@
 import ./clockwork { Motion }
+import ./model { check_against_model }
 import ./room { Lantern }
 import ./samples { corner_room, motions, open_room, opened }
 
@@ -61,63 +62,8 @@ fn crowded_room(twist: F64) -> Room {
   }
 }
 
-// A slow model, which creeps along a leg and names the first thing that it runs into. It measures
-// the light in each mirror's own frame, and shares no search with `follow`.
-fn first_touched(room: Room, leg: Leg, until: F64) -> Text? {
-  var time = leg.time + 0.01
-  while time < until - 0.01 {
-    next = min(time + 0.25, until - 0.01)
-    here = leg.position_at(time)
-    if here.length() > 360.0 { return "the wall" }
-    if here.distance_to(room.ruby.center) < room.ruby.radius { return "the ruby" }
-    if room.onyxes.any(onyx => here.distance_to(onyx.center) < onyx.radius) { return "an onyx" }
-    for mirror in room.mirrors {
-      (along, above) = seen_from(mirror, here, time)
-      (next_along, next_above) = seen_from(mirror, leg.position_at(next), next)
-      is_in_reach = max(along.abs(), next_along.abs()) < mirror.reach
-      if is_in_reach and above * next_above < 0.0 { return "a mirror" }
-    }
-
-    time = next
-  }
-
-  none
-}
-
-// How far a point is along the glass from the pivot, and how far above it.
-fn seen_from(mirror: Mirror, point: Vector, time: F64) -> (F64, F64) {
-  angle = mirror.angle_at(time).to_radians()
-  (x, y) = (point.x - mirror.pivot.x, point.y - mirror.pivot.y)
-  (x * angle.cos() + y * angle.sin(), y * angle.cos() - x * angle.sin())
-}
-
 test "light bounces only on glass, and passes through nothing" (fired_at: u16, twist: u8) {
   check_against_model(crowded_room(F64(twist)), fired_at)
-}
-
-fn check_against_model(room: Room, fired_at: Int) {
-  thread = follow(room, fired_at)
-  for i, leg in thread.legs {
-    until = thread.legs.get(i + 1)?.time else thread.ends_at
-    expect leg.time < until
-    expect first_touched(room, leg, until) is none
-
-    mirror = room.mirrors[leg.mirror else continue]
-    (along, above) = seen_from(mirror, leg.start, leg.time)
-    expect along.abs() <= mirror.reach and above.abs() < 1e-6
-  }
-
-  stopper = match thread.ending {
-    :ruby => room.ruby
-    :onyx => room.onyxes[0]
-    :wall => wall
-    :faded => {
-      expect thread.ends_at == F64(fired_at) + 2000.0
-      return
-    }
-  }
-
-  expect thread.end().distance_to(stopper.center).is_near(stopper.radius, 1e-6)
 }
 
 test "a graze that's over within a tick is still a bounce" {
