@@ -1,5 +1,5 @@
 import ./clockwork { Motion }
-import ./model { check_against_model }
+import ./model { check_against_model, seen_from }
 import ./room { Lantern }
 import ./samples { corner_room, motions, open_room, opened }
 
@@ -97,4 +97,38 @@ test "light that runs exactly along resting glass goes straight on" {
   edge_on = Mirror { pivot, reach: 60.0, angle: 0.0, motion }
   thread = follow(Room { ..corner_room(), mirrors: [edge_on] }, 0)
   expect thread.legs.size == 1 and thread.ending == :wall
+}
+
+// For each bounce, whether it left the light on the other side of the glass.
+fn overtakings(room: Room, fired_at: Int) -> List<Bool> {
+  thread = follow(room, fired_at)
+  thread.legs.filter_map(leg => {
+    mirror = room.mirrors[try leg.mirror]
+    heights = [leg.time - 0.001, leg.time + 0.001].map(
+      time => seen_from(mirror, thread.position_at(time), time).1
+    )
+    some(heights[0] * heights[1] < 0.0)
+  })
+}
+
+test "a mirror that overtakes the light turns it just as a still one does" {
+  // At 200 the light is at (-28, 0), where glass lies at 2°, 50 units from its pivot. The light
+  // leaves the glass at 0.05 units a tick, and a wheel's glass comes after it at 0.13.
+  (motion, angle, is_overtaken) =
+    each((Motion.wheel(0), 2.0, false), (Motion.wheel(1), -28.0, true))
+  pivot = Vector(-28.0, 0.0) + direction(2.0) * 50.0
+  room = Room { ..corner_room(), mirrors: [Mirror { pivot, reach: 60.0, angle, motion }] }
+  bounce = follow(room, 0).legs[1]
+  expect bounce.time.is_near(200.0, 1e-6) and bounce.heading.degrees().is_near(4.0, 1e-6)
+  expect overtakings(room, 0)[0] == is_overtaken
+  check_against_model(room, 0)
+}
+
+test "a wheel and a ratchet overtake light in the game's own rooms, and it can still be collected" {
+  expect overtakings(opened(1).room, 660) == [true, false, true]
+  expect overtakings(opened(8).room, 180) == [true, false]
+
+  place = opened(23)
+  ticks = List.filled_by(place.firing.to - place.firing.from, i => place.firing.from + i)
+  expect ticks.count(tick => overtakings(place.room, tick).has(true)) == 14
 }
