@@ -57,3 +57,19 @@ test "a dream is the same each time, and differs from the next" {
   expect opened(13).room != opened(16).room
   expect [13, 14, 15].map(number => opened(number).room.mirrors.size) == [2, 3, 4]
 }
+
+// Bests are saved by a room's number, so a new layout would inherit a grade that it hadn't earned.
+test "the dreams are the ones that players have already been given" {
+  firings = [13, 14, 15, 37, 999].map(number => opened(number).firing)
+  expect firings.map(it => (it.from, it.to))
+    == [(791, 882), (286, 364), (774, 852), (796, 886), (747, 819)]
+}
+
+test "a mark on the rim still holds in the next round, and a day later" {
+  set_time_limit(120s)
+  room = opened(each(1..=24)).room
+  for tick in 1..=1200 {
+    endings = [0, 1, 7200].map(rounds => follow(room, tick + 1200 * rounds).ending)
+    expect endings.all(ending => ending == endings[0])
+  }
+}
