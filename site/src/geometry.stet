@@ -4,10 +4,21 @@ pub Vector is vector
 
 pub fn Vector.new(x: F64, y: F64) -> Vector { Vector { x, y } }
 
-// A direction of length 1, measured in degrees clockwise from the right.
+// Whether its length is 1, apart from rounding.
+pub fn Vector.is_direction(self) -> Bool {
+  @x.abs() <= 1.001 and @y.abs() <= 1.001 and (@dot(self) - 1.0).abs() <= 1e-12
+}
+
+// Angles are measured in degrees clockwise from the right.
 pub fn direction(degrees: F64) -> Vector {
+  claim result.is_direction()
+
   radians = degrees.floor_mod(360.0).to_radians()
-  Vector(radians.cos(), radians.sin())
+  found = Vector(radians.cos(), radians.sin())
+
+  // The prover can't follow a sine, so this is checked on every call.
+  if not found.is_direction() { panic("{degrees} isn't an angle") }
+  found
 }
 
 pub fn Vector.dot(self, other: Vector) -> F64 { @x * other.x + @y * other.y }
@@ -16,21 +27,35 @@ pub fn Vector.length(self) -> F64 { @dot(self).sqrt() }
 pub fn Vector.distance_to(self, other: Vector) -> F64 { (other - self).length() }
 pub fn Vector.degrees(self) -> F64 { @y.atan2(@x).to_degrees() }
 
+// Light keeps its motion along the glass, and its motion across the glass is reversed.
+pub spec fn obeys_law_of_reflection(coming: Vector, glass: Vector, going: Vector) -> Bool {
+  (going.dot(glass) - coming.dot(glass)).abs() <= 1e-9
+    and (going.cross(glass) + coming.cross(glass)).abs() <= 1e-9
+}
+
 // Where light is heading once it has bounced off glass that lies along the direction `glass`.
 pub fn reflect(heading: Vector, glass: Vector) -> Vector {
-  glass * (2.0 * heading.dot(glass)) - heading
+  proved require heading.is_direction(), glass.is_direction()
+  claim result.is_direction()
+  claim obeys_law_of_reflection(heading, glass, result)
+
+  turned = glass * (2.0 * heading.dot(glass)) - heading
+  prove (turned.dot(glass) - heading.dot(glass)).abs() <= 1e-10
+  prove (turned.cross(glass) + heading.cross(glass)).abs() <= 1e-10
+  rescaled(turned)
 }
 
-spec fn is_direction(v: Vector) -> Bool {
-  v.x.abs() <= 1.001 and v.y.abs() <= 1.001 and (v.dot(v) - 1.0).abs() <= 1e-12
-}
+// Brings a length back to 1, so that rounding doesn't build up from one bounce to the next.
+fn rescaled(nearly: Vector) -> Vector {
+  proved require nearly.x.abs() <= 10.0, nearly.y.abs() <= 10.0
+  proved require (nearly.dot(nearly) - 1.0).abs() <= 1e-10
+  claim result.is_direction()
+  claim (result.x - nearly.x).abs() <= 2e-10 and (result.y - nearly.y).abs() <= 2e-10
 
-// Light keeps its motion along the glass, and its motion across the glass is reversed.
-pub proof fn law_of_reflection(heading: Vector, glass: Vector) {
-  require is_direction(heading), is_direction(glass)
-
-  claim (reflect(heading, glass).dot(glass) - heading.dot(glass)).abs() <= 1e-9
-  claim (reflect(heading, glass).cross(glass) + heading.cross(glass)).abs() <= 1e-9
+  length = nearly.length()
+  prove (length - 1.0).abs() <= 1e-10
+  prove nearly.x.abs() <= 1.0001 and nearly.y.abs() <= 1.0001
+  Vector(nearly.x / length, nearly.y / length)
 }
 
 pub data Circle { center: Vector, radius: F64 }

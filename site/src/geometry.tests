@@ -19,3 +19,7 @@ test "a line crosses a circle that's ahead, around its start or behind, or misse
   expect circle.crossing(Vector(20.0, 0.0), right) == some((-14.0, -6.0))
   expect circle.crossing(Vector(0.0, 8.5), right) is none
 }
+
+test "any finite angle gives a direction" (degrees: F64) {
+  if degrees.is_finite() { expect direction(degrees).length().is_near(1.0, 1e-15) }
+}

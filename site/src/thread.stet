@@ -1,7 +1,7 @@
 // The path of one bit of light. Nothing that the player does moves a mirror, so the whole path can
 // be worked out at the moment when the bit is fired.
 import ./clockwork { Mirror, ticks_per_second }
-import ./geometry { Circle, Vector, direction, reflect }
+import ./geometry { Circle, Vector, direction, obeys_law_of_reflection, reflect }
 import ./room { Room, wall }
 
 // In units a tick. Light takes five seconds to cross the room.
@@ -18,7 +18,14 @@ const instant = 1e-4
 const precision = 1e-9
 
 // A straight stretch, which begins at `time`. `mirror` is the one that it leaves, if any.
-pub data Leg { time: F64, start: Vector, heading: Vector, mirror: Int? = none }
+pub type Leg {
+  pub readonly time: F64,
+  pub readonly start: Vector,
+  pub readonly heading: Vector,
+  pub readonly mirror: Int? = none,
+}
+  // However often it has bounced, light goes no faster and no slower.
+  claim @heading.is_direction()
 
 pub fn Leg.position_at(self, time: F64) -> Vector {
   @start + @heading * (light_speed * (time - @time))
@@ -40,8 +47,10 @@ pub fn Thread.end(self) -> Vector { @position_at(@ends_at) }
 spec fn is_reflection(room: Room, before: Leg, after: Leg) -> Bool {
   index = after.mirror else return false
   mirror = room.mirrors.get(index) else return false
+  glass = direction(mirror.angle_at(after.time))
   identical(after.start, before.position_at(after.time))
-    and identical(after.heading, reflect(before.heading, direction(mirror.angle_at(after.time))))
+    and identical(after.heading, reflect(before.heading, glass))
+    and obeys_law_of_reflection(before.heading, glass, after.heading)
 }
 
 pub fn follow(room: Room, fired_at: Int) -> Thread {
