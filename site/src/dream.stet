@@ -3,9 +3,10 @@
 import random
 import ./clockwork { Mirror, Motion }
 import ./geometry { Circle, Vector, direction }
+import ./leg { light_speed }
 import ./room { Lantern, Room }
 import ./tested_room { Firing, TestedRoom, reaches_ruby, try_out }
-import ./thread { follow, light_speed }
+import ./thread { follow }
 
 const most_sketches = 200_000
 

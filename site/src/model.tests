@@ -2,8 +2,9 @@
 // neither its formula for a reflection nor the one for crossing a circle.
 import ./clockwork { Mirror }
 import ./geometry { Circle, Vector }
+import ./leg { Leg }
 import ./room { Room }
-import ./thread { Leg, Thread, follow }
+import ./thread { Thread, follow }
 
 // In units a tick. Light and glass never close in on each other faster than this.
 const closing_speed = 4.0

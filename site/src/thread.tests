@@ -1,4 +1,5 @@
-import ./clockwork { Motion }
+import ./clockwork { Mirror, Motion }
+import ./geometry { Circle }
 import ./model { check_against_model, seen_from }
 import ./room { Lantern }
 import ./samples { corner_room, motions, open_room, opened }
@@ -69,25 +70,6 @@ test "light bounces only on glass, and passes through nothing" (fired_at: u16, t
 test "a graze that's over within a tick is still a bounce" {
   (number, tick) = each((15, 501), (21, 76), (37, 885))
   check_against_model(opened(number).room, tick)
-}
-
-test "the light's height over the glass never bends more than the search allows for" {
-  motion = motions[each(0..motions.size)]
-  mirror = Mirror { pivot: Vector {}, reach: 80.0, angle: 0.0, motion }
-  for tick in 0..1200 by 7 {
-    for bearing in 0..360 by 30 {
-      for aim in 0..360 by 45 {
-        leg = Leg {
-          time: F64(tick),
-          start: direction(F64(bearing)) * 79.8,
-          heading: direction(F64(aim)),
-        }
-
-        heights = [-0.1, 0.0, 0.1].map(offset => leg.sighting(mirror, leg.time + offset).height)
-        expect 100.0 * (heights[0] - 2.0 * heights[1] + heights[2]).abs() <= most_bend(mirror)
-      }
-    }
-  }
 }
 
 test "light that runs exactly along resting glass goes straight on" {

@@ -1,0 +1,75 @@
+// Finds the instant at which light meets turning glass.
+import ./clockwork { Mirror }
+import ./geometry { direction }
+import ./leg { Leg, light_speed }
+
+// A millionth of a second. Light that has just bounced is still on the glass, so the next search
+// begins this much later, and a graze that's over sooner than this isn't looked for.
+const instant = 1e-4
+
+// A bounce is timed to within this much of a tick.
+const precision = 1e-9
+
+// When the leg first meets any glass, and which mirror that is.
+pub fn first_arrival(mirrors: [Mirror], leg: Leg, deadline: F64) -> (F64, Int)? {
+  var time = deadline, found: Int? = none
+  for index, mirror in mirrors {
+    if arrival_at(leg, mirror) is some(arrival) and arrival < time {
+      time = arrival
+      found = index
+    }
+  }
+
+  (time, try found)
+}
+
+// Both the light and the glass are moving, so no formula says when they meet. But inside a mirror's
+// sweep, light can only change sides by meeting the glass, and this looks for that.
+fn arrival_at(leg: Leg, mirror: Mirror) -> F64? {
+  (enters, leaves) = try leg.times_inside(mirror.sweep())
+  from = max(enters, leg.time + instant)
+  if not (from < leaves) { return none }
+  change_of_side(leg, mirror, sighting(leg, mirror, from), sighting(leg, mirror, leaves))
+}
+
+// `height` is how far the light is in front of the glass, and is negative if it's behind.
+data Sighting { time: F64, height: F64 }
+
+fn sighting(leg: Leg, mirror: Mirror, time: F64) -> Sighting {
+  height = direction(mirror.angle_at(time)).cross(leg.position_at(time) - mirror.pivot)
+  Sighting { time, height }
+}
+
+fn Sighting.is_in_front(self) -> Bool { @height > 0.0 }
+
+// The first time between two sightings at which the light changes sides. Even if both are on one
+// side, it may have crossed and come back, so a span is halved until that's ruled out.
+fn change_of_side(leg: Leg, mirror: Mirror, early: Sighting, late: Sighting) -> F64? {
+  has_crossed = early.is_in_front() != late.is_in_front()
+  if not has_crossed and not could_graze(mirror, early, late) { return none }
+
+  time = (early.time + late.time) / 2.0
+  if late.time - early.time <= precision or not (early.time < time < late.time) {
+    return if has_crossed { early.time } else { none }
+  }
+
+  middle = sighting(leg, mirror, time)
+  if change_of_side(leg, mirror, early, middle) is some(found) { return found }
+  change_of_side(leg, mirror, middle, late)
+}
+
+// Whether there was time for the light to touch the glass between two sightings on one side of it.
+// At a touch its height stops falling, and t ticks away from there it's at most bend * t² / 2.
+fn could_graze(mirror: Mirror, early: Sighting, late: Sighting) -> Bool {
+  span = late.time - early.time
+  span > instant
+    and early.height.abs().sqrt() + late.height.abs().sqrt()
+      < span * (most_bend(mirror) / 2.0).sqrt()
+}
+
+// A limit on the second derivative of the light's height, anywhere in the mirror's sweep. These are
+// the Euler, centrifugal and Coriolis accelerations, as seen from the turning glass.
+fn most_bend(mirror: Mirror) -> F64 {
+  (speed, acceleration) = mirror.motion.limits()
+  (acceleration + speed * speed) * mirror.reach + 2.0 * speed * light_speed
+}
