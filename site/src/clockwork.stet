@@ -53,6 +53,7 @@ fn ratcheted(steps: F64) -> F64 {
 
 // The glass extends `reach` to each side of the pivot. `angle` is how it lies at time 0.
 pub data Mirror { pivot: Vector, reach: F64, angle: F64, motion: Motion }
+  where pivot.is_within(1000.0) and 1.0 <= reach <= 1000.0
 
 pub fn Mirror.angle_at(self, time: F64) -> F64 { @angle + @motion.turn_at(time) }
 

@@ -25,6 +25,7 @@ pub fn Vector.dot(self, other: Vector) -> F64 { @x * other.x + @y * other.y }
 pub fn Vector.cross(self, other: Vector) -> F64 { @x * other.y - @y * other.x }
 pub fn Vector.length(self) -> F64 { @dot(self).sqrt() }
 pub fn Vector.distance_to(self, other: Vector) -> F64 { (other - self).length() }
+pub fn Vector.is_within(self, limit: F64) -> Bool { @x.abs() <= limit and @y.abs() <= limit }
 pub fn Vector.degrees(self) -> F64 { @y.atan2(@x).to_degrees() }
 
 // Light keeps its motion along the glass, and its motion across the glass is reversed.
@@ -58,7 +59,9 @@ fn rescaled(nearly: Vector) -> Vector {
   Vector(nearly.x / length, nearly.y / length)
 }
 
+// The whole watch has a radius of 360. Rounding can only be bounded if sizes are.
 pub data Circle { center: Vector, radius: F64 }
+  where center.is_within(1000.0) and 1.0 <= radius <= 1000.0
 
 // How far along a line it enters and leaves the circle. A distance is negative if it's behind
 // `start`, and the result is none if the line misses.

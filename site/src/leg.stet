@@ -1,5 +1,6 @@
 // Light between one bounce and the next.
 import ./clockwork { Mirror }
+import ./contact { crossing_is_right, stays_out, touches }
 import ./geometry { Circle, Vector, direction, reflect }
 import ./room { Lantern }
 
@@ -36,3 +37,91 @@ pub fn Leg.times_inside(self, circle: Circle) -> (F64, F64)? {
   (@time + max(near, 0.0) / light_speed, @time + far / light_speed)
 }
 
+// Times get coarser as they grow, so rounding is only bounded for these.
+pub spec fn Leg.is_in_range(self, time: F64) -> Bool {
+  @start.is_within(3000.0) and -1.1e9 <= @time <= 1.1e9 and @time <= time <= @time + 2000.0
+}
+
+// The light doesn't go into the circle by the time `until`.
+pub spec fn Leg.misses(self, circle: Circle, until: F64) -> Bool {
+  every time: F64 {
+    if @time < time <= until { stays_out(@position_at(time), circle) }
+  }
+}
+
+// The light is in the circle during the times that `times_inside` gives, and not before.
+pub proof fn times_are_right(leg: Leg, circle: Circle, last: F64) {
+  claim if leg.is_in_range(last) {
+    match leg.times_inside(circle) {
+      none => leg.misses(circle, last)
+      some((enters, leaves)) => leg.time <= enters <= leaves <= 2e9
+    }
+  }
+
+  claim if leg.is_in_range(last) and leg.times_inside(circle) is some((enters, leaves)) {
+    every time: F64 {
+      if leg.time <= time <= last { leg.agrees(circle, enters, leaves, time) }
+    }
+  }
+
+  if leg.is_in_range(last) {
+    time_is_right(leg, circle, leg.time)
+    if leg.times_inside(circle) is some((enters, leaves)) {
+      prove every time: F64 {
+        if leg.time <= time <= last { leg.agrees(circle, enters, leaves, time) }
+      } by {
+        time_is_right(leg, circle, time)
+      }
+    } else {
+      prove every time: F64 {
+        if leg.time < time <= last { stays_out(leg.position_at(time), circle) }
+      } by {
+        time_is_right(leg, circle, time)
+      }
+    }
+  }
+}
+
+pub spec fn Leg.agrees(self, circle: Circle, enters: F64, leaves: F64, time: F64) -> Bool {
+  (if enters <= time <= leaves { touches(@position_at(time), circle) })
+    and (if @time < time <= enters or leaves <= time { stays_out(@position_at(time), circle) })
+}
+
+proof fn time_is_right(leg: Leg, circle: Circle, time: F64) {
+  require leg.is_in_range(time)
+
+  claim if leg.times_inside(circle) is none { stays_out(leg.position_at(time), circle) }
+  claim if leg.times_inside(circle) is some((enters, leaves)) { leg.time <= enters <= leaves <= 2e9 }
+  claim if leg.times_inside(circle) is some((enters, leaves)) {
+    leg.agrees(circle, enters, leaves, time)
+  }
+
+  prove -2e9 <= time <= 2e9
+
+  spec traveled = light_speed * (time - leg.time)
+  there_and_back(leg.time, time, 0.0)
+  crossing_is_right(circle, leg.start, leg.heading, traveled)
+  if circle.crossing(leg.start, leg.heading) is some((near, far)) and far > 0.0 {
+    there_and_back(leg.time, time, max(near, 0.0))
+    there_and_back(leg.time, time, far)
+    further_is_later(leg.time, max(near, 0.0), far)
+  }
+}
+
+// Turning a distance into a time and back changes it very little.
+proof fn there_and_back(start: F64, time: F64, distance: F64) {
+  require -1.1e9 <= start <= 1.1e9, -2e9 <= time <= 2e9, start <= time <= start + 2000.0
+  require 0.0 <= distance <= 2e4
+
+  spec traveled = light_speed * (time - start)
+  claim 0.0 <= traveled <= 3000.0
+  claim if time <= start + distance / light_speed { traveled <= distance + 2e-6 }
+  claim if time >= start + distance / light_speed { traveled >= distance - 2e-6 }
+}
+
+proof fn further_is_later(start: F64, near: F64, far: F64) {
+  require -1.1e9 <= start <= 1.1e9, 0.0 <= near <= far <= 2e4
+
+  claim start <= start + near / light_speed <= start + far / light_speed <= 2e9
+  claim if near <= 0.0 { start + near / light_speed <= start }
+}
