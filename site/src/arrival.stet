@@ -1,7 +1,8 @@
 // Finds the instant at which light meets turning glass.
 import ./clockwork { Mirror }
+import ./contact { touches }
 import ./geometry { direction }
-import ./leg { Leg, light_speed }
+import ./leg { Leg, light_speed, times_are_right }
 
 // A millionth of a second. Light that has just bounced is still on the glass, so the next search
 // begins this much later, and a graze that's over sooner than this isn't looked for.
@@ -10,10 +11,36 @@ const instant = 1e-4
 // A bounce is timed to within this much of a tick.
 const precision = 1e-9
 
+// The light is within the mirror's reach, and it would change sides within an instant.
+pub spec fn is_on_glass(leg: Leg, mirror: Mirror, time: F64) -> Bool {
+  touches(leg.position_at(time), mirror.sweep()) and is_crossing(leg, mirror, time)
+}
+
+spec fn is_crossing(leg: Leg, mirror: Mirror, time: F64) -> Bool {
+  any later: F64 {
+    time < later and later - time <= instant and side(leg, mirror, later) != side(leg, mirror, time)
+  }
+}
+
+spec fn side(leg: Leg, mirror: Mirror, time: F64) -> Bool {
+  opaque
+  direction(mirror.angle_at(time)).cross(leg.position_at(time) - mirror.pivot) > 0.0
+}
+
 // When the leg first meets any glass, and which mirror that is.
 pub fn first_arrival(mirrors: [Mirror], leg: Leg, deadline: F64) -> (F64, Int)? {
+  claim if result is some((_, index)) { 0 <= index < mirrors.size }
+  claim if leg.is_in_range(deadline) and result is some((time, index)) {
+    leg.time < time < deadline and is_on_glass(leg, mirrors[index], time)
+  }
+
   var time = deadline, found: Int? = none
   for index, mirror in mirrors {
+    invariant if leg.is_in_range(deadline) { time <= deadline }
+    invariant if leg.is_in_range(deadline) and found is some(i) {
+      leg.time < time < deadline and 0 <= i < mirrors.size and is_on_glass(leg, mirrors[i], time)
+    }
+
     if arrival_at(leg, mirror) is some(arrival) and arrival < time {
       time = arrival
       found = index
@@ -26,6 +53,11 @@ pub fn first_arrival(mirrors: [Mirror], leg: Leg, deadline: F64) -> (F64, Int)? 
 // Both the light and the glass are moving, so no formula says when they meet. But inside a mirror's
 // sweep, light can only change sides by meeting the glass, and this looks for that.
 fn arrival_at(leg: Leg, mirror: Mirror) -> F64? {
+  claim if leg.is_in_range(leg.time) and result is some(time) { leg.time < time }
+  claim if result is some(time) and leg.is_in_range(time) { is_on_glass(leg, mirror, time) }
+
+  proof times_are_right(leg, mirror.sweep(), leg.time + 2000.0)
+  prove if leg.is_in_range(leg.time) { leg.time < leg.time + instant }
   (enters, leaves) = try leg.times_inside(mirror.sweep())
   from = max(enters, leg.time + instant)
   if not (from < leaves) { return none }
@@ -36,6 +68,8 @@ fn arrival_at(leg: Leg, mirror: Mirror) -> F64? {
 data Sighting { time: F64, height: F64 }
 
 fn sighting(leg: Leg, mirror: Mirror, time: F64) -> Sighting {
+  claim identical(result.time, time) and result.is_in_front() == side(leg, mirror, time)
+
   height = direction(mirror.angle_at(time)).cross(leg.position_at(time) - mirror.pivot)
   Sighting { time, height }
 }
@@ -45,17 +79,32 @@ fn Sighting.is_in_front(self) -> Bool { @height > 0.0 }
 // The first time between two sightings at which the light changes sides. Even if both are on one
 // side, it may have crossed and come back, so a span is halved until that's ruled out.
 fn change_of_side(leg: Leg, mirror: Mirror, early: Sighting, late: Sighting) -> F64? {
+  proved require early.time < late.time
+  proved require early.is_in_front() == side(leg, mirror, early.time)
+  proved require late.is_in_front() == side(leg, mirror, late.time)
+  claim if result is some(found) { early.time <= found < late.time }
+  claim if -2e9 <= early.time and late.time <= 2e9 and result is some(found) {
+    is_crossing(leg, mirror, found)
+  }
+
   has_crossed = early.is_in_front() != late.is_in_front()
   if not has_crossed and not could_graze(mirror, early, late) { return none }
 
   time = (early.time + late.time) / 2.0
   if late.time - early.time <= precision or not (early.time < time < late.time) {
+    proof unsplittable_is_brief(early.time, late.time)
     return if has_crossed { early.time } else { none }
   }
 
   middle = sighting(leg, mirror, time)
   if change_of_side(leg, mirror, early, middle) is some(found) { return found }
   change_of_side(leg, mirror, middle, late)
+}
+
+proof fn unsplittable_is_brief(early: F64, late: F64) {
+  claim if -2e9 <= early < late <= 2e9 and late - early > instant {
+    early < (early + late) / 2.0 < late
+  }
 }
 
 // Whether there was time for the light to touch the glass between two sightings on one side of it.

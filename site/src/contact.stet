@@ -16,6 +16,10 @@ pub spec fn stays_out(point: Vector, circle: Circle) -> Bool {
   circle.center.distance_to(point) >= circle.radius - hair
 }
 
+pub proof fn touching_is_near(point: Vector, circle: Circle) {
+  claim if touches(point, circle) { point.is_within(3000.0) }
+}
+
 spec fn squared(x: F64) -> F64 { x * x }
 
 // A line is in the circle between its crossings, and out of it everywhere else. `distance` may be a

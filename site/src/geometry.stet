@@ -11,12 +11,15 @@ pub fn Vector.is_direction(self) -> Bool {
 
 // Angles are measured in degrees clockwise from the right.
 pub fn direction(degrees: F64) -> Vector {
-  claim result.is_direction()
-
   radians = degrees.floor_mod(360.0).to_radians()
-  found = Vector(radians.cos(), radians.sin())
+  Vector(radians.cos(), radians.sin())
+}
 
-  // The prover can't follow a sine, so this is checked on every call.
+// The prover can't follow a sine, so where a proof needs the length, it's checked on every call.
+pub fn checked_direction(degrees: F64) -> Vector {
+  claim identical(result, direction(degrees)) and result.is_direction()
+
+  found = direction(degrees)
   if not found.is_direction() { panic("{degrees} isn't an angle") }
   found
 }

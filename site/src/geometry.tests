@@ -21,5 +21,7 @@ test "a line crosses a circle that's ahead, around its start or behind, or misse
 }
 
 test "any finite angle gives a direction" (degrees: F64) {
-  if degrees.is_finite() { expect direction(degrees).length().is_near(1.0, 1e-15) }
+  if degrees.is_finite() {
+    expect checked_direction(degrees).length().is_near(1.0, 1e-15)
+  }
 }

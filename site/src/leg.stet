@@ -1,7 +1,7 @@
 // Light between one bounce and the next.
 import ./clockwork { Mirror }
 import ./contact { crossing_is_right, stays_out, touches }
-import ./geometry { Circle, Vector, direction, reflect }
+import ./geometry { Circle, Vector, checked_direction, reflect }
 import ./room { Lantern }
 
 // In units a tick. Light takes five seconds to cross the room.
@@ -18,11 +18,11 @@ pub type Leg {
   claim @heading.is_direction()
 
 pub fn Leg.new(lantern: Lantern, time: F64) -> Leg {
-  Leg { time, start: lantern.mouth(), heading: direction(lantern.aim) }
+  Leg { time, start: lantern.mouth(), heading: checked_direction(lantern.aim) }
 }
 
 pub fn Leg.bounced(self, mirrors: [Mirror], index: Int, time: F64) -> Leg {
-  heading = reflect(@heading, direction(mirrors[index].angle_at(time)))
+  heading = reflect(@heading, checked_direction(mirrors[index].angle_at(time)))
   Leg { time, start: @position_at(time), heading, mirror: index }
 }
 
@@ -51,17 +51,14 @@ pub spec fn Leg.misses(self, circle: Circle, until: F64) -> Bool {
 
 // The light is in the circle during the times that `times_inside` gives, and not before.
 pub proof fn times_are_right(leg: Leg, circle: Circle, last: F64) {
-  claim if leg.is_in_range(last) {
-    match leg.times_inside(circle) {
-      none => leg.misses(circle, last)
-      some((enters, leaves)) => leg.time <= enters <= leaves <= 2e9
-    }
-  }
-
+  claim if leg.is_in_range(last) and leg.times_inside(circle) is none { leg.misses(circle, last) }
   claim if leg.is_in_range(last) and leg.times_inside(circle) is some((enters, leaves)) {
-    every time: F64 {
-      if leg.time <= time <= last { leg.agrees(circle, enters, leaves, time) }
-    }
+    leg.time <= enters <= leaves <= 2e9
+      and leg.misses(circle, if enters < last { enters } else { last })
+      and (if leaves <= last { stays_out(leg.position_at(leaves), circle) })
+      and every time: F64 {
+        if enters <= time <= leaves and time <= last { touches(leg.position_at(time), circle) }
+      }
   }
 
   if leg.is_in_range(last) {
@@ -82,7 +79,7 @@ pub proof fn times_are_right(leg: Leg, circle: Circle, last: F64) {
   }
 }
 
-pub spec fn Leg.agrees(self, circle: Circle, enters: F64, leaves: F64, time: F64) -> Bool {
+spec fn Leg.agrees(self, circle: Circle, enters: F64, leaves: F64, time: F64) -> Bool {
   (if enters <= time <= leaves { touches(@position_at(time), circle) })
     and (if @time < time <= enters or leaves <= time { stays_out(@position_at(time), circle) })
 }
@@ -91,7 +88,10 @@ proof fn time_is_right(leg: Leg, circle: Circle, time: F64) {
   require leg.is_in_range(time)
 
   claim if leg.times_inside(circle) is none { stays_out(leg.position_at(time), circle) }
-  claim if leg.times_inside(circle) is some((enters, leaves)) { leg.time <= enters <= leaves <= 2e9 }
+  claim if leg.times_inside(circle) is some((enters, leaves)) {
+    leg.time <= enters <= leaves <= 2e9
+  }
+
   claim if leg.times_inside(circle) is some((enters, leaves)) {
     leg.agrees(circle, enters, leaves, time)
   }

@@ -100,4 +100,6 @@ pub fn seen_from(mirror: Mirror, point: Vector, time: F64) -> (F64, F64) {
 
 fn carried(leg: Leg, time: F64) -> Vector { leg.start + leg.heading * (1.44 * (time - leg.time)) }
 
-fn pointing(degrees: F64) -> Vector { Vector(degrees.to_radians().cos(), degrees.to_radians().sin()) }
+fn pointing(degrees: F64) -> Vector {
+  Vector(degrees.to_radians().cos(), degrees.to_radians().sin())
+}

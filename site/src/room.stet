@@ -1,5 +1,5 @@
 import ./clockwork { Mirror }
-import ./geometry { Circle, Vector, direction }
+import ./geometry { Circle, Vector, checked_direction }
 
 // Every room is the inside of a watch case.
 pub const wall = Circle { center: Vector {}, radius: 360.0 }
@@ -11,7 +11,11 @@ const clearance = 12.0
 // The lantern stands by the wall, `bearing` degrees around the room, and shines along `aim`.
 pub data Lantern { bearing: F64, aim: F64 }
 
-pub fn Lantern.mouth(self) -> Vector { direction(@bearing) * lantern_distance }
+pub fn Lantern.mouth(self) -> Vector {
+  claim result.is_within(360.0)
+
+  checked_direction(@bearing) * lantern_distance
+}
 
 // `capacity` is the number of bits of light that fill the ruby.
 pub data Room {

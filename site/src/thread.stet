@@ -1,13 +1,17 @@
 // The path of one bit of light. Nothing that the player does moves a mirror, so the whole path can
 // be worked out at the moment when the bit is fired.
-import ./arrival { first_arrival }
+import ./arrival { first_arrival, is_on_glass }
 import ./clockwork { ticks_per_second }
+import ./contact { stays_out, touches, touching_is_near }
 import ./geometry { Vector, direction, obeys_law_of_reflection, reflect }
-import ./leg { Leg }
+import ./leg { Leg, times_are_right }
 import ./room { Room, wall }
 
 // Light that's caught between mirrors fades at this age, so that every attempt ends.
 const lifetime = F64(20 * ticks_per_second)
+
+// Times get coarser as they grow, so the claims that allow for rounding stop here, 115 days in.
+const horizon = 1_000_000_000
 
 pub type Ending = ruby | wall | onyx | faded
 
@@ -31,31 +35,134 @@ spec fn is_reflection(room: Room, before: Leg, after: Leg) -> Bool {
     and obeys_law_of_reflection(before.heading, glass, after.heading)
 }
 
-pub fn follow(room: Room, fired_at: Int) -> Thread {
-  claim result.legs.size > 0 and identical(result.legs[0].time, F64(fired_at))
-  claim every i in 1..result.legs.size { is_reflection(room, result.legs[i - 1], result.legs[i]) }
+// The bounce comes later than the last one, and is on the glass, with no stone in the way.
+spec fn is_arrival(room: Room, before: Leg, after: Leg) -> Bool {
+  opaque
+  index = after.mirror else return false
+  mirror = room.mirrors.get(index) else return false
+  before.time < after.time
+    and is_on_glass(before, mirror, after.time)
+    and misses_stones(room, before, after.time)
+}
 
-  var leg = Leg(room.lantern, F64(fired_at))
-  var legs: List<Leg> = [leg]
-  loop {
-    invariant legs.size > 0 and identical(legs[legs.size - 1], leg)
-    invariant every i in 1..legs.size { is_reflection(room, legs[i - 1], legs[i]) }
+spec fn are_arrivals(room: Room, legs: [Leg]) -> Bool {
+  opaque
+  every i in 1..legs.size { is_arrival(room, legs[i - 1], legs[i]) }
+}
 
-    (ends_at, ending) = first_stop(room, leg, F64(fired_at) + lifetime)
-    (time, index) = first_arrival(room.mirrors, leg, ends_at)
-      else return Thread { legs, ends_at, ending }
+// At this time the light really is where its ending says, and no stone was in the way.
+spec fn is_stop(room: Room, leg: Leg, time: F64, ending: Ending, fades_at: F64) -> Bool {
+  leg.time <= time <= fades_at
+    and misses_stones(room, leg, time)
+    and is_at(room, ending, leg.position_at(time))
+    and (ending != :faded or time == fades_at)
+}
 
-    leg = leg.bounced(room.mirrors, index, time)
-    legs.push(leg)
+spec fn is_at(room: Room, ending: Ending, point: Vector) -> Bool {
+  match ending {
+    :ruby => touches(point, room.ruby)
+    :onyx => any onyx in room.onyxes { touches(point, onyx) }
+    :wall => touches(point, wall) and stays_out(point, wall)
+    :faded => true
   }
+}
+
+spec fn misses_stones(room: Room, leg: Leg, until: F64) -> Bool {
+  leg.misses(room.ruby, until) and every onyx in room.onyxes { leg.misses(onyx, until) }
+}
+
+pub fn follow(room: Room, fired_at: Int) -> Thread {
+  spec is_in_range = 0 <= fired_at <= horizon
+
+  // It starts at the lantern, along its aim.
+  claim result.legs.size > 0 and identical(result.legs[0].time, F64(fired_at))
+  claim identical(result.legs[0].start, room.lantern.mouth()) and result.legs[0].mirror is none
+  claim identical(result.legs[0].heading, direction(room.lantern.aim))
+
+  // It turns only on glass, and as that glass lies.
+  claim every i in 1..result.legs.size { is_reflection(room, result.legs[i - 1], result.legs[i]) }
+  claim if is_in_range { are_arrivals(room, result.legs) }
+
+  // It ends where it says that it does.
+  claim if is_in_range and result.legs.last() is some(last) {
+    is_stop(room, last, result.ends_at, result.ending, F64(fired_at) + lifetime)
+  }
+
+  fades_at = F64(fired_at) + lifetime
+  prove if is_in_range { 0.0 <= F64(fired_at) <= fades_at <= 1.1e9 }
+  var legs: List<Leg> = [Leg(room.lantern, F64(fired_at))]
+  loop {
+    invariant legs.size > 0 and identical(legs[0], Leg(room.lantern, F64(fired_at)))
+    invariant every i in 1..legs.size { is_reflection(room, legs[i - 1], legs[i]) }
+    invariant if is_in_range { legs[legs.size - 1].is_in_range(fades_at) }
+    invariant if is_in_range { are_arrivals(room, legs) }
+
+    leg = legs[legs.size - 1]
+    (ends_at, ending) = first_stop(room, leg, fades_at)
+    next = next_leg(room, leg, ends_at) else return Thread { legs, ends_at, ending }
+    proof stays_in_range(leg, next, fades_at)
+    prove if is_in_range { is_arrival(room, leg, next) }
+    prove if is_in_range { are_arrivals(room, legs + [next]) } by {
+      one_more_arrival(room, legs, next)
+    }
+
+    legs.push(next)
+  }
+}
+
+proof fn stays_in_range(leg: Leg, next: Leg, last: F64) {
+  claim if leg.is_in_range(last)
+      and leg.time < next.time <= last <= 1.1e9
+      and next.start.is_within(3000.0) {
+    next.is_in_range(last)
+  }
+}
+
+proof fn one_more_arrival(room: Room, legs: [Leg], next: Leg) {
+  claim if are_arrivals(room, legs) and legs.last() is some(last) and is_arrival(room, last, next) {
+    are_arrivals(room, legs + [next])
+  }
+}
+
+// What the leg becomes, if it meets glass before the deadline.
+fn next_leg(room: Room, leg: Leg, deadline: F64) -> Leg? {
+  claim if result is some(next) { is_reflection(room, leg, next) }
+  spec is_in_range = leg.is_in_range(deadline)
+  claim if is_in_range and result is some(next) {
+    leg.time < next.time < deadline and next.start.is_within(3000.0)
+  }
+
+  claim if is_in_range and misses_stones(room, leg, deadline) and result is some(next) {
+    is_arrival(room, leg, next)
+  }
+
+  (time, index) = try first_arrival(room.mirrors, leg, deadline)
+  proof touching_is_near(leg.position_at(time), room.mirrors[index].sweep())
+  leg.bounced(room.mirrors, index, time)
 }
 
 // When and how the leg would end if there were no mirrors.
 fn first_stop(room: Room, leg: Leg, fades_at: F64) -> (F64, Ending) {
+  spec is_in_range = leg.is_in_range(fades_at)
+  claim if is_in_range { is_stop(room, leg, result.0, result.1, fades_at) }
+
+  proof times_are_right(leg, wall, fades_at)
+  proof times_are_right(leg, room.ruby, fades_at)
   (_, at_wall) = leg.times_inside(wall) else panic("light has got outside the room")
   var stop = if at_wall < fades_at { (at_wall, Ending.wall) } else { (fades_at, Ending.faded) }
   if leg.times_inside(room.ruby) is some((time, _)) and time < stop.0 { stop = (time, :ruby) }
-  for onyx in room.onyxes {
+  for i, onyx in room.onyxes {
+    invariant if is_in_range {
+      leg.time <= stop.0 <= fades_at and (stop.1 != :faded or stop.0 == fades_at)
+    }
+
+    invariant if is_in_range { is_at(room, stop.1, leg.position_at(stop.0)) }
+    invariant if is_in_range { leg.misses(room.ruby, stop.0) }
+    invariant if is_in_range {
+      every j in 0..i { leg.misses(room.onyxes[j], stop.0) }
+    }
+
+    proof times_are_right(leg, onyx, fades_at)
     if leg.times_inside(onyx) is some((time, _)) and time < stop.0 { stop = (time, :onyx) }
   }
 
