@@ -22,6 +22,14 @@ spec fn is_crossing(leg: Leg, mirror: Mirror, time: F64) -> Bool {
   }
 }
 
+// If the light is out of the mirror's sweep by the time `until`, it left on the side that it came
+// in on. So it can't have gone through the glass, unless it also came back.
+pub spec fn keeps_its_side(leg: Leg, mirror: Mirror, until: F64) -> Bool {
+  (enters, leaves) = leg.times_inside(mirror.sweep()) else return true
+  from = max(enters, leg.time + instant)
+  if from < leaves <= until { side(leg, mirror, from) == side(leg, mirror, leaves) } else { true }
+}
+
 spec fn side(leg: Leg, mirror: Mirror, time: F64) -> Bool {
   opaque
   direction(mirror.angle_at(time)).cross(leg.position_at(time) - mirror.pivot) > 0.0
@@ -34,8 +42,14 @@ pub fn first_arrival(mirrors: [Mirror], leg: Leg, deadline: F64) -> (F64, Int)? 
     leg.time < time < deadline and is_on_glass(leg, mirrors[index], time)
   }
 
+  claim every mirror in mirrors {
+    keeps_its_side(leg, mirror, if result is some((time, _)) { time } else { deadline })
+  }
+
   var time = deadline, found: Int? = none
   for index, mirror in mirrors {
+    invariant if found is none { identical(time, deadline) }
+    invariant every i in 0..index { keeps_its_side(leg, mirrors[i], time) }
     invariant if leg.is_in_range(deadline) { time <= deadline }
     invariant if leg.is_in_range(deadline) and found is some(i) {
       leg.time < time < deadline and 0 <= i < mirrors.size and is_on_glass(leg, mirrors[i], time)
@@ -55,6 +69,9 @@ pub fn first_arrival(mirrors: [Mirror], leg: Leg, deadline: F64) -> (F64, Int)? 
 fn arrival_at(leg: Leg, mirror: Mirror) -> F64? {
   claim if leg.is_in_range(leg.time) and result is some(time) { leg.time < time }
   claim if result is some(time) and leg.is_in_range(time) { is_on_glass(leg, mirror, time) }
+  claim every until: F64 {
+    keeps_its_side(leg, mirror, until) or (result is some(time) and time < until)
+  }
 
   proof times_are_right(leg, mirror.sweep(), leg.time + 2000.0)
   prove if leg.is_in_range(leg.time) { leg.time < leg.time + instant }
@@ -82,6 +99,7 @@ fn change_of_side(leg: Leg, mirror: Mirror, early: Sighting, late: Sighting) -> 
   proved require early.time < late.time
   proved require early.is_in_front() == side(leg, mirror, early.time)
   proved require late.is_in_front() == side(leg, mirror, late.time)
+  claim if result is none { early.is_in_front() == late.is_in_front() }
   claim if result is some(found) { early.time <= found < late.time }
   claim if -2e9 <= early.time and late.time <= 2e9 and result is some(found) {
     is_crossing(leg, mirror, found)

@@ -1,6 +1,6 @@
 // The path of one bit of light. Nothing that the player does moves a mirror, so the whole path can
 // be worked out at the moment when the bit is fired.
-import ./arrival { first_arrival, is_on_glass }
+import ./arrival { first_arrival, is_on_glass, keeps_its_side }
 import ./clockwork { ticks_per_second }
 import ./contact { stays_out, touches, touching_is_near }
 import ./geometry { Vector, direction, obeys_law_of_reflection, reflect }
@@ -35,7 +35,7 @@ spec fn is_reflection(room: Room, before: Leg, after: Leg) -> Bool {
     and obeys_law_of_reflection(before.heading, glass, after.heading)
 }
 
-// The bounce comes later than the last one, and is on the glass, with no stone in the way.
+// The bounce comes later than the last one, and is on the glass, with nothing in the way.
 spec fn is_arrival(room: Room, before: Leg, after: Leg) -> Bool {
   opaque
   index = after.mirror else return false
@@ -43,6 +43,7 @@ spec fn is_arrival(room: Room, before: Leg, after: Leg) -> Bool {
   before.time < after.time
     and is_on_glass(before, mirror, after.time)
     and misses_stones(room, before, after.time)
+    and misses_glass(room, before, after.time)
 }
 
 spec fn are_arrivals(room: Room, legs: [Leg]) -> Bool {
@@ -71,6 +72,11 @@ spec fn misses_stones(room: Room, leg: Leg, until: F64) -> Bool {
   leg.misses(room.ruby, until) and every onyx in room.onyxes { leg.misses(onyx, until) }
 }
 
+spec fn misses_glass(room: Room, leg: Leg, until: F64) -> Bool {
+  opaque
+  every mirror in room.mirrors { keeps_its_side(leg, mirror, until) }
+}
+
 pub fn follow(room: Room, fired_at: Int) -> Thread {
   spec is_in_range = 0 <= fired_at <= horizon
 
@@ -86,6 +92,7 @@ pub fn follow(room: Room, fired_at: Int) -> Thread {
   // It ends where it says that it does.
   claim if is_in_range and result.legs.last() is some(last) {
     is_stop(room, last, result.ends_at, result.ending, F64(fired_at) + lifetime)
+      and misses_glass(room, last, result.ends_at)
   }
 
   fades_at = F64(fired_at) + lifetime
@@ -127,6 +134,7 @@ proof fn one_more_arrival(room: Room, legs: [Leg], next: Leg) {
 // What the leg becomes, if it meets glass before the deadline.
 fn next_leg(room: Room, leg: Leg, deadline: F64) -> Leg? {
   claim if result is some(next) { is_reflection(room, leg, next) }
+  claim if result is none { misses_glass(room, leg, deadline) }
   spec is_in_range = leg.is_in_range(deadline)
   claim if is_in_range and result is some(next) {
     leg.time < next.time < deadline and next.start.is_within(3000.0)
