@@ -1,7 +1,8 @@
 // One try at a room, from a full lantern until the last bit has come to rest.
+import ./contact { touches }
 import ./ledger { Bit, Tally }
 import ./tested_room { TestedRoom, spool }
-import ./thread { follow }
+import ./thread { follow, horizon }
 
 pub type Attempt {
   pub readonly place: TestedRoom,
@@ -11,9 +12,16 @@ pub type Attempt {
   // The lantern never gives more light than it holds, or two bits in one tick.
   claim @bits.size <= spool
   claim every i in 1..@bits.size { @bits[i - 1].fired_at < @bits[i].fired_at }
-  claim every bit in @bits { bit.fired_at <= @now }
+  claim every bit in @bits { 0 < bit.fired_at <= @now }
+  claim @now >= 0
   // Each bit takes the path that belongs to this room and to its own firing time.
   claim every bit in @bits { identical(bit.thread, follow(@place.room, bit.fired_at)) }
+  // The ruby is only ever filled by light that touches it.
+  claim every bit in @bits {
+    if bit.fired_at <= horizon and bit.thread.ending == :ruby {
+      touches(bit.thread.end(), @place.room.ruby)
+    }
+  }
 
 pub fn Attempt.new(place: TestedRoom) -> Attempt { Attempt { place } }
 
@@ -31,13 +39,27 @@ pub fn Attempt.is_ruby_full(self) -> Bool { @tally().collected >= @place.room.ca
 // The lantern shuts by itself when the ruby is full.
 pub fn Attempt.can_fire(self) -> Bool { @light_left() > 0 and not @is_ruby_full() }
 
-pub fn Attempt.is_over(self) -> Bool { not @can_fire() and @tally().traveling == 0 }
+pub fn Attempt.is_over(self) -> Bool {
+  // There's no verdict until every bit is lost or collected, or while the ruby could still be
+  // filled.
+  claim if result {
+    every bit in @bits { bit.state_at(@now) is :lost | :collected }
+  }
+
+  claim if result {
+    @bits.size == spool or @tally().collected >= @place.room.capacity
+  }
+
+  not @can_fire() and @tally().traveling == 0
+}
 
 // Moves on by one tick, in which an open lantern lets out one bit.
 pub fn Attempt.tick(edit self, is_open: Bool) {
   claim @now == old @now + 1
   claim @bits.size == old @bits.size + (if is_open and old @can_fire() { 1 } else { 0 })
   claim every i, bit in old @bits { identical(@bits[i], bit) }
+  claim if @bits.size > old @bits.size { @bits[@bits.size - 1].fired_at == @now }
+  claim identical(@place, old @place)
 
   fires = is_open and @can_fire()
   @now += 1

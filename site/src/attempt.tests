@@ -1,4 +1,4 @@
-import ./samples { play, tested_corner }
+import ./samples { opened, play, tested_corner }
 import ./tested_room { Firing }
 
 test "holding lets out a bit a tick, and letting go cuts the ribbon" {
@@ -27,4 +27,42 @@ test "the lantern runs dry" {
   attempt = play(tested_corner(), [Firing { from: 140, to: 1100 }], 1100)
   expect attempt.tally() == Tally { collected: 9, lost: 391 }
   expect attempt.is_over() and not attempt.is_ruby_full()
+}
+
+test "however the button is pressed, the counts are those of a running total" (
+  room: u8,
+  holds: List<(u8, u8)>,
+) {
+  place = opened(1 + Int(room) % 12)
+  var presses = List<Bool>()
+  for (pause, hold) in holds[..min(holds.size, 6)] {
+    presses += List.filled(pause, false) + List.filled(hold, true)
+  }
+
+  // The last hold empties the lantern, and no light lasts for more than 2000 ticks after that.
+  presses += List.filled(400, true) + List.filled(2000, false)
+
+  var attempt = Attempt(place), out = List<(F64, Bool)>(), left = 400, lost = 0, collected = 0
+  for i, is_pressed in presses {
+    now = i + 1
+    if is_pressed and left > 0 and collected < place.room.capacity {
+      thread = follow(place.room, now)
+      out.push((thread.ends_at, thread.ending == :ruby))
+      left -= 1
+    }
+
+    for (ends_at, is_collected) in out {
+      if ends_at > F64(now) { continue }
+      if is_collected { collected += 1 } else { lost += 1 }
+    }
+
+    out.retain(((ends_at, _)) => ends_at > F64(now))
+    attempt.tick(is_pressed)
+    expect attempt.tally() == Tally { traveling: out.size, lost, collected }
+    expect attempt.light_left() == left
+    expect attempt.is_over() == (out.is_empty() and (left == 0 or collected >= place.room.capacity))
+    if attempt.is_over() { break }
+  }
+
+  expect attempt.is_over()
 }

@@ -25,6 +25,17 @@ pub proof fn endings_are_final(bit: Bit, now: Int, later: Int) {
   claim if bit.state_at(now) == :lost { bit.thread.ending != :ruby }
 }
 
+// A bit that has been fired is traveling until its thread ends, rounded up to a whole tick.
+pub proof fn travels_until_its_end(bit: Bit, now: Int) {
+  require 0 <= bit.fired_at <= now <= 1_000_000_000_000, bit.thread.ends_at.abs() <= 1e12
+
+  claim (bit.state_at(now) == :traveling) == (F64(now) < bit.thread.ends_at.ceil())
+
+  spec whole = bit.thread.ends_at.ceil()
+  prove F64(bit.settles_at()) == whole
+  prove (now < bit.settles_at()) == (F64(now) < whole)
+}
+
 pub data Tally { traveling: Int = 0, lost: Int = 0, collected: Int = 0 }
 
 pub fn count(bits: [Bit], now: Int) -> Tally {
@@ -51,6 +62,12 @@ pub fn Tally.fired(self) -> Int { @traveling + @lost + @collected }
 
 // The percentage of the light that was lost. It's rounded up, so that 0 means none at all.
 pub fn Tally.waste(self) -> Int {
+  claim if @lost == 0 { result == 0 }
+  claim if @lost > 0 and @traveling >= 0 and @collected >= 0 {
+    fired = @traveling + @lost + @collected
+    1 <= result <= 100 and (result - 1) * fired < 100 * @lost <= result * fired
+  }
+
   if @lost == 0 { 0 } else { (100 * @lost).ceil_div(@fired()) }
 }
 
@@ -61,5 +78,7 @@ pub table Grade | title: Str | gems: Int | most_waste: Int {
 }
 
 pub fn grade(waste: Int) -> Grade {
+  claim (result == :flawless) == (waste <= 5) and (result == :cloudy) == (waste > 35)
+
   Grade.all.first_where(it => waste <= it.most_waste) else :cloudy
 }

@@ -1,6 +1,7 @@
 // The game only takes a TestedRoom, and `try_out` is the only way to get one.
+import ./contact { touches }
 import ./room { Room }
-import ./thread { follow }
+import ./thread { follow, horizon }
 
 // The number of bits that the lantern holds, which is four seconds of ribbon.
 pub const spool = 400
@@ -19,6 +20,10 @@ spec fn solves(firing: Firing, room: Room) -> Bool {
 
 pub type TestedRoom { pub readonly room: Room, pub readonly firing: Firing }
   claim solves(@firing, @room)
+  // That light isn't just said to have reached the ruby. It ends there.
+  claim every tick in @firing.from..@firing.to {
+    if tick <= horizon { touches(follow(@room, tick).end(), @room.ruby) }
+  }
 
 pub fn try_out(room: Room, firing: Firing) -> TestedRoom? {
   claim (result is not none) == solves(firing, room)

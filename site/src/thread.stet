@@ -11,7 +11,7 @@ import ./room { Room, wall }
 const lifetime = F64(20 * ticks_per_second)
 
 // Times get coarser as they grow, so the claims that allow for rounding stop here, 115 days in.
-const horizon = 1_000_000_000
+pub const horizon = 1_000_000_000
 
 pub type Ending = ruby | wall | onyx | faded
 
@@ -23,7 +23,14 @@ pub fn Thread.leg_at(self, time: F64) -> Leg {
 }
 
 pub fn Thread.position_at(self, time: F64) -> Vector { @leg_at(time).position_at(time) }
-pub fn Thread.end(self) -> Vector { @position_at(@ends_at) }
+
+pub fn Thread.end(self) -> Vector {
+  claim if @legs.last() is some(last) and last.time <= @ends_at {
+    identical(result, last.position_at(@ends_at))
+  }
+
+  @position_at(@ends_at)
+}
 
 // `after` begins where `before` has got to, and is turned by the mirror as it lies at that instant.
 spec fn is_reflection(room: Room, before: Leg, after: Leg) -> Bool {
@@ -94,6 +101,8 @@ pub fn follow(room: Room, fired_at: Int) -> Thread {
     is_stop(room, last, result.ends_at, result.ending, F64(fired_at) + lifetime)
       and misses_glass(room, last, result.ends_at)
   }
+
+  claim if is_in_range and result.ending == :ruby { touches(result.end(), room.ruby) }
 
   fades_at = F64(fired_at) + lifetime
   prove if is_in_range { 0.0 <= F64(fired_at) <= fades_at <= 1.1e9 }
