@@ -12,6 +12,10 @@ pub fn Progress.new() -> Progress { Progress {} }
 pub fn Progress.best(self, room: Int) -> Int? { @records.first_where(it => it.room == room)?.waste }
 
 pub fn Progress.add(edit self, room: Int, waste: Int) {
+  // A best never gets worse, and no other room's is touched.
+  claim @best(room) == min(waste, old @best(room) else waste)
+  claim every other: Int { other == room or @best(other) == old @best(other) }
+
   if @records.find_where(it => it.room == room) is some(i) {
     @records[i].waste = min(@records[i].waste, waste)
   } else {

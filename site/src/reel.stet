@@ -11,6 +11,12 @@ const lingering = 200
 pub data Reel { collected: List<Bit>, lost: List<Bit>, from: Int, to: Int }
 
 pub fn Reel.new(attempt: Attempt) -> Reel {
+  // All the light that filled the ruby is highlighted, and no other light is.
+  claim result.collected.size == attempt.tally().collected
+    and result.lost.size == attempt.tally().lost
+  claim every bit in result.collected { bit.thread.ending == :ruby }
+  claim every bit in result.lost { bit.thread.ending != :ruby }
+
   Reel {
     collected: attempt.bits.filter(bit => bit.state_at(attempt.now) == :collected),
     lost: attempt.bits.filter(bit => bit.state_at(attempt.now) == :lost),
