@@ -72,6 +72,16 @@ test "a graze that's over within a tick is still a bounce" {
   check_against_model(opened(number).room, tick)
 }
 
+test "a graze is found even if it's over in three millionths of a second" {
+  // The pivot is put where the glass lies across the light's path at 200, and again just after.
+  length = each(0.5, 0.01, 0.0003)
+  (first, second) = (direction(-1.5), direction(-1.5 + 0.15 * length))
+  pivot = Vector(-28.0, 0.0) + first * (1.44 * length * second.y / first.cross(second))
+  mirror = Mirror { pivot, reach: 60.0, angle: -31.5, motion: :wheel(1) }
+  thread = follow(Room { ..corner_room(), mirrors: [mirror] }, 0)
+  expect thread.legs.get(1)?.time.round_to(5) == 200.0
+}
+
 test "light that runs exactly along resting glass goes straight on" {
   // The light is in the sweep from 158 to 242, and this ratchet rests until 480.
   motion = each(Motion.wheel(0), Motion.ratchet(2))
