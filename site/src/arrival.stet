@@ -50,7 +50,8 @@ pub fn first_arrival(mirrors: [Mirror], leg: Leg, deadline: F64) -> (F64, Int)? 
   for index, mirror in mirrors {
     invariant if found is none { identical(time, deadline) }
     invariant every i in 0..index { keeps_its_side(leg, mirrors[i], time) }
-    invariant if leg.is_in_range(deadline) { time <= deadline }
+
+    // The earliest arrival so far is a real one.
     invariant if leg.is_in_range(deadline) and found is some(i) {
       leg.time < time < deadline and 0 <= i < mirrors.size and is_on_glass(leg, mirrors[i], time)
     }

@@ -75,6 +75,7 @@ proof fn compare_squares(square: F64, radius: F64) {
   claim if square >= squared(radius) - 0.01 { square.sqrt() >= radius - hair }
 }
 
+// Here and below, `square` is the squared distance from the center to a point on the line.
 proof fn missing(square: F64, radius: F64, along: F64, miss: F64) {
   require 0.0 <= square <= 1e9,
     1.0 <= radius <= 1000.0,

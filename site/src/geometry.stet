@@ -57,8 +57,6 @@ fn rescaled(nearly: Vector) -> Vector {
   claim (result.x - nearly.x).abs() <= 2e-10 and (result.y - nearly.y).abs() <= 2e-10
 
   length = nearly.length()
-  prove (length - 1.0).abs() <= 1e-10
-  prove nearly.x.abs() <= 1.0001 and nearly.y.abs() <= 1.0001
   Vector(nearly.x / length, nearly.y / length)
 }
 

@@ -31,9 +31,7 @@ pub proof fn travels_until_its_end(bit: Bit, now: Int) {
 
   claim (bit.state_at(now) == :traveling) == (F64(now) < bit.thread.ends_at.ceil())
 
-  spec whole = bit.thread.ends_at.ceil()
-  prove F64(bit.settles_at()) == whole
-  prove (now < bit.settles_at()) == (F64(now) < whole)
+  prove F64(bit.settles_at()) == bit.thread.ends_at.ceil()
 }
 
 pub data Tally { traveling: Int = 0, lost: Int = 0, collected: Int = 0 }

@@ -38,6 +38,7 @@ spec fn is_reflection(room: Room, before: Leg, after: Leg) -> Bool {
   mirror = room.mirrors.get(index) else return false
   glass = direction(mirror.angle_at(after.time))
   identical(after.start, before.position_at(after.time))
+    and glass.is_direction()
     and identical(after.heading, reflect(before.heading, glass))
     and obeys_law_of_reflection(before.heading, glass, after.heading)
 }
@@ -105,7 +106,6 @@ pub fn follow(room: Room, fired_at: Int) -> Thread {
   claim if is_in_range and result.ending == :ruby { touches(result.end(), room.ruby) }
 
   fades_at = F64(fired_at) + lifetime
-  prove if is_in_range { 0.0 <= F64(fired_at) <= fades_at <= 1.1e9 }
   var legs: List<Leg> = [Leg(room.lantern, F64(fired_at))]
   loop {
     invariant legs.size > 0 and identical(legs[0], Leg(room.lantern, F64(fired_at)))
