@@ -22,37 +22,55 @@ It's written in Stet, whose pages are experimental. It has been tried only in Ch
 
 ## The rules that it keeps
 
+The proofs are about calls that return. Those marked † allow 0.01 units for rounding, in a watch
+that's 720 wide, and cover light that's fired in an attempt's first 115 days, by the game's clock.
+
 **Each bit of light reflects from the mirror's angle at the instant it arrives.**
 
-- Proved (thread.stet): every bounce starts where the light has got to, and turns it by that
-  mirror's angle at the time of the bounce. Every bit in an attempt follows the path for its own
-  firing time (attempt.stet).
-- Proved (geometry.stet): given two directions of length 1, a reflection keeps the motion along the
-  glass and reverses the motion across it, to within 1e-9.
-- Only tested: finding when light meets glass, the ruby, an onyx or the wall. A slow model creeps
-  along generated paths, and checks that each bounce is on the glass and that nothing is passed
-  through. The search looks once a tick, so it could miss a graze that's over within 1/100 s. The
-  mirrors' motions, and turning an angle into a direction, are only tested too.
+- Proved (thread.stet): light starts at the lantern, along its aim. Every bounce starts where the
+  light has got to, and uses that mirror's angle at that time. It keeps the motion along the glass
+  and reverses the motion across it, to within 1e-9, however many bounces came before. Every bit in
+  an attempt follows the path for the tick at which it was fired (attempt.stet).
+- Proved† (thread.stet): each bounce is later than the last, and is on the glass. That is, the light
+  is within the mirror's reach, and would have changed sides within a millionth of a second. Light
+  that crosses a mirror's sweep without bouncing leaves on the side of the glass that it came in on.
+- Checked on every call: that the sine and cosine of a lantern's or a bounce's angle make a
+  direction of length 1.
+- Only tested: that light never goes through the glass and back again unnoticed. A slow model
+  (model.tests) creeps along the path for every tick of a round in rooms 1 to 40, and for samples of
+  later rooms. The search doesn't look for a graze that's over within a millionth of a second, or
+  for a bounce that soon after another. The mirrors' motions, the light's speed, and which way an
+  angle points are only tested too.
 
 **Every bit is counted once, as traveling, lost or collected.**
 
 - Proved (ledger.stet, attempt.stet): at every tick, the three counts add up to the bits that have
   been fired, and with those still in the lantern they make 400. A bit that's lost or collected
-  stays so. A collected bit's path ends at the ruby, and a lost bit's doesn't.
-- Only tested: the tick at which a bit stops traveling, the waste and the grade.
+  stays so. An attempt isn't over until every bit is one or the other, and the ruby is full or the
+  lantern is empty. The waste and the grade are as they're given below.
+- Proved† (thread.stet, ledger.stet, attempt.stet): a bit travels until its path ends, rounded up to
+  a tick, which is within twenty seconds. A collected bit ends touching the ruby. A lost one ends on
+  an onyx or the wall, or fades at twenty seconds. No light passes through the ruby or an onyx.
+- Only tested: that light stays inside the wall, that following it comes to an end, and that an
+  attempt is over as soon as it can be.
 
 **A room is used only after a tested firing time reaches the ruby.**
 
 - This is checked each time that a room is opened, by following every bit of its firing.
 - Proved (tested_room.stet): a room passes just when that firing is one hold that the lantern can
-  supply, is long enough to fill the ruby, and reaches it with every bit. An attempt can't be made
-  in a room that hasn't passed.
-- Only tested: that the twelve designed rooms and the first twelve dreams do pass, and that playing
-  their firings wastes nothing. If the search for a later dream found no room, opening it would
-  show an error.
+  supply, is long enough to fill the ruby, and has only bits that would be collected. Each of their
+  paths ends touching the ruby†. An attempt can't be made in a room that hasn't passed.
+- Only tested: that rooms 1 to 40 and samples of later ones do pass, and that playing the firings of
+  the first 24 wastes nothing. If the search for a dream found no room, opening it would show an
+  error.
 
-The proofs are about calls that return. All that the page draws, its controls and the saved results
-are only tested. The tests check which notes are played, but not how they sound.
+**The replay, the rim and the saved bests agree with what happened.**
+
+- Proved (reel.stet, progress.stet): the replay is given as many successful and wasted bits as were
+  collected and lost, and none in the wrong group. Recording a result keeps the lesser waste for
+  that room, and leaves the other rooms' bests alone.
+- Only tested: that a mark on the rim holds in later rounds, all that the page draws, its controls,
+  and the saving itself. The tests check which notes are played, but not how they sound.
 
 ## Where the brief was silent
 
@@ -63,7 +81,8 @@ are only tested. The tests check which notes are played, but not how they sound.
 - Waste is the lost share of the light that was fired, rounded up. A full ruby is flawless at 5% or
   less, bright at 35% or less, and otherwise cloudy.
 - Both faces of a mirror reflect. Only its angle matters and not its speed, so after a glancing
-  bounce a fast mirror can overtake the light, and leave it on the other side.
+  bounce a fast mirror can overtake the light, and leave it on the other side. The light has then
+  been turned once, as by a still mirror, and can go on to be collected.
 
 ## The code
 
@@ -71,7 +90,8 @@ It's all in site/src, and each file's tests and styles are beside it.
 
 | | |
 |-|-|
-| The rules | geometry, clockwork, room, thread, ledger, tested_room, attempt, progress |
+| The rules | geometry, clockwork, room, leg, arrival, thread, ledger, tested_room, attempt, progress |
+| The proofs about circles | contact |
 | The rooms | designs, dream, rooms |
 | What to draw and play, as plain functions | shapes, ribbon, marks, reel, tune |
 | The state | game, levers, replay, loupe, sound |
