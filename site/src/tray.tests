@@ -45,6 +45,17 @@ test "leaving a full ruby early earns the same as waiting for the stray light" {
   expect heading(tab)[0] == "Room 1 · your best wasted 63%"
 }
 
+test "a full ruby is kept if the page is reloaded before the stray light lands" {
+  tab = open_game()
+  fire(tab, after: 3s, hold: 3s)
+  wait(2s)
+  expect tab.is_visible("The ruby is full")
+  tab.reload()
+  expect heading(tab)[0] == "Room 2"
+  choose_room(tab, "The First Mirror")
+  expect heading(tab)[0] == "Room 1 · your best wasted 63%"
+}
+
 test "an attempt that runs out of light isn't recorded" {
   tab = open_game()
   fire(tab, after: 4s, hold: 4s)
