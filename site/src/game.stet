@@ -32,6 +32,12 @@ pub var earlier_marks: List<Mark> = []
 
 var is_paused = false
 
+// The page can be closed at any moment, so a full ruby is never left unrecorded.
+tested claim if @attempt.is_ruby_full() {
+  lost = @attempt.bits.count(bit => bit.thread.ending != :ruby)
+  @records.best(@number) is some(best) and (best - 1) * @attempt.bits.size < 100 * lost
+}
+
 fn new_attempt(number: Int) -> Attempt {
   Attempt(rooms.open(number) else panic("room {number} failed its test"))
 }
