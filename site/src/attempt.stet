@@ -53,6 +53,20 @@ pub fn Attempt.is_over(self) -> Bool {
   not @can_fire() and @tally().traveling == 0
 }
 
+// The tick up to which the counts are known. No more is fired once the ruby is full, so then that's
+// for ever, even if some light is still on its way.
+pub fn Attempt.known_until(self) -> Int {
+  if @is_ruby_full() { Int.max_value() } else { @now }
+}
+
+// The waste that a full ruby is graded by.
+pub fn Attempt.score(self) -> Int? {
+  claim (result is none) == (@tally().collected < @place.room.capacity)
+  claim if @is_over() and result is some(waste) { waste == @tally().waste() }
+
+  if @is_ruby_full() { ledger.count(@bits, @known_until()).waste() } else { none }
+}
+
 // Moves on by one tick, in which an open lantern lets out one bit.
 pub fn Attempt.tick(edit self, is_open: Bool) {
   claim @now == old @now + 1
@@ -60,6 +74,9 @@ pub fn Attempt.tick(edit self, is_open: Bool) {
   claim every i, bit in old @bits { identical(@bits[i], bit) }
   claim if @bits.size > old @bits.size { @bits[@bits.size - 1].fired_at == @now }
   claim identical(@place, old @place)
+
+  // So a score can be saved as soon as there is one.
+  claim if old @score() is some(waste) { @score() == waste }
 
   fires = is_open and @can_fire()
   @now += 1

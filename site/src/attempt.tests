@@ -11,6 +11,7 @@ test "the ruby keeps its light from one round to the next" {
   firings = [Firing { from: 100, to: 149 }, Firing { from: 1300, to: 1301 }]
   nearly = play(tested_corner(), firings, 1200)
   expect nearly.tally() == Tally { collected: 49 } and not nearly.is_over()
+  expect nearly.score() is none
   full = play(tested_corner(), firings, 2400)
   expect full.is_ruby_full() and full.is_over()
 }
@@ -19,6 +20,7 @@ test "a full ruby shuts the lantern, but the attempt waits for the light that's 
   firings = [Firing { from: 60, to: 160 }, Firing { from: 450, to: 500 }]
   waiting = play(tested_corner(), firings, 500)
   expect waiting.tally() == Tally { collected: 89, traveling: 11 } and not waiting.is_over()
+  expect waiting.score() == 11
   done = play(tested_corner(), firings, 700)
   expect done.tally() == Tally { collected: 89, lost: 11 } and done.is_over()
 }
@@ -43,6 +45,7 @@ test "however the button is pressed, the counts are those of a running total" (
   presses += List.filled(400, true) + List.filled(2000, false)
 
   var attempt = Attempt(place), out = List<(F64, Bool)>(), left = 400, lost = 0, collected = 0
+  var first_score: Int? = none
   for i, is_pressed in presses {
     now = i + 1
     if is_pressed and left > 0 and collected < place.room.capacity {
@@ -61,8 +64,13 @@ test "however the button is pressed, the counts are those of a running total" (
     expect attempt.tally() == Tally { traveling: out.size, lost, collected }
     expect attempt.light_left() == left
     expect attempt.is_over() == (out.is_empty() and (left == 0 or collected >= place.room.capacity))
+    if first_score is none { first_score = attempt.score() }
     if attempt.is_over() { break }
   }
 
   expect attempt.is_over()
+
+  // The score that's saved as the ruby fills is the one that the verdict gives.
+  is_full = collected >= place.room.capacity
+  expect first_score == (if is_full { some((100 * lost).ceil_div(400 - left)) } else { none })
 }

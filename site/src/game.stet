@@ -56,8 +56,8 @@ pub fn set_paused(is_paused: Bool) {
 }
 
 pub fn start_over() {
-  if not @is_over { record_if_filled() }
-  @earlier_marks += marks(@attempt.bits, @attempt.now).filter(mark => mark.state != :traveling)
+  found = marks(@attempt.bits, @attempt.known_until())
+  @earlier_marks += found.filter(mark => mark.state != :traveling)
   @attempt = Attempt(@attempt.place)
   @ticks_due = 0.0
   levers.release_all()
@@ -78,16 +78,17 @@ task keep_time {
     last_frame = frame
     while @ticks_due >= 1.0 {
       @ticks_due -= 1.0
-      @attempt.tick(levers.is_firing)
-      if @is_over { return record_if_filled() }
+      tick()
+      if @is_over { return }
     }
   }
 }
 
-// A player who leaves a full ruby early still gets its grade, with the stray light counted.
-fn record_if_filled() {
-  if not @attempt.is_ruby_full() { return }
-  while not @is_over { @attempt.tick(false) }
-  (filled, waste) = (@number, @tally.waste())
-  @saved.change(it => it.add(filled, waste))
+fn tick() {
+  was_full = @attempt.is_ruby_full()
+  @attempt.tick(levers.is_firing)
+  if not was_full and @attempt.score() is some(waste) {
+    filled = @number
+    @saved.change(it => it.add(filled, waste))
+  }
 }

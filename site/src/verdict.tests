@@ -1,5 +1,6 @@
 import test_tabs { css, wait }
 import ./player { attribute, counts, fire, fire_button, open_game }
+import ./dial
 
 with test_tabs
 
@@ -50,4 +51,12 @@ test "starting over refills the lantern, turns back the hand and keeps the settl
   expect counts(tab) == [0, 0, 0, 400] and attribute(tab, ".core", "d") == ""
   expect attribute(tab, ".hand", "transform").ends_with("rotate(-90.00)")
   expect tab.count(css(".mark")) == 2 and tab.count(css(".mark-traveling")) == 0
+}
+
+test "starting over from a full ruby also marks the light that was still out" {
+  tab = open_game()
+  fire(tab, after: 3s, hold: 3s)
+  wait(2s)
+  tab.click("Start over")
+  expect attribute(tab, ".mark-lost", "d") == dial.arc(412, 601, 374.0)
 }
