@@ -1,5 +1,7 @@
-import test_tabs { BrowserTab, css, wait }
+import test_tabs { BrowserTab, becomes_true, css, wait }
 import ./player { attribute, counts, fire, open_game }
+import ./samples { opened }
+import ./thread
 
 with test_tabs
 
@@ -37,6 +39,21 @@ test "each gold thread runs from the lantern to the ruby" {
     from_ruby = ((x.to_float() else 0.0) - 130.0).hypot((y?.to_float() else 0.0) + 32.0)
     expect thread.starts_with("-305.2 -81.8L") and from_ruby.is_near(52.0, 0.1)
   }
+}
+
+test "a lone bit that found its own way to the ruby has its thread drawn" {
+  tab = open_game()
+  records = List.filled_by(20, i => "\{\"room\":{i + 1},\"waste\":0}")
+  tab.store(:local, "progress", "\{\"records\":[{records.join(",")}]}")
+  tab.reload()
+
+  // In room 21, the bits of 17 and 18 get there by two bounces, and that of 31 by three.
+  fire(tab, after: 100ms, hold: 300ms)
+  fire(tab, after: 2800ms, hold: 700ms)
+  expect becomes_true(25s, () => tab.is_visible("Next room"))
+  lone = thread.follow(opened(21).room, 31)
+  expect lone.ending == :ruby and counts(tab)[0] == 73
+  expect attribute(tab, ".threads", "d").contains(line(traced(lone, lone.ends_at)))
 }
 
 test "seeking pauses the replay, and Play goes on from there" {
