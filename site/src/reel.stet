@@ -7,6 +7,7 @@ import ./thread { Thread }
 
 const lead_in = 40
 const lingering = 200
+const thread_spacing = 3
 
 pub data Reel { collected: List<Bit>, lost: List<Bit>, from: Int, to: Int }
 
@@ -36,6 +37,27 @@ pub fn Reel.next_scene(self, time: F64) -> F64 {
   }
 
   if next.is_finite() { next } else { F64(@from) }
+}
+
+// The bit was fired at most two ticks after the one that's drawn, and met the same mirrors in turn.
+spec fn stands_for(drawn: Bit, bit: Bit) -> Bool {
+  0 <= bit.fired_at - drawn.fired_at <= 2
+    and bit.thread.legs.size == drawn.thread.legs.size
+    and every i, leg in bit.thread.legs { leg.mirror == drawn.thread.legs[i].mirror }
+}
+
+// Threads that are fired a tick apart would blur into one sheet, so only some are drawn.
+pub fn thinned(bits: [Bit]) -> List<Bit> {
+  // No way to the ruby is left out, and none is made up.
+  claim every bit in bits {
+    any drawn in result { stands_for(drawn, bit) }
+  }
+
+  claim every drawn in result {
+    any bit in bits { identical(drawn, bit) }
+  }
+
+  bits.chunks(thread_spacing).map(chunk => chunk[0])
 }
 
 // The corners of a thread, as far as its light has got.

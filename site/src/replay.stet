@@ -3,11 +3,8 @@ import icons { Icon }
 import ./clockwork { ticks_per_second }
 import ./game
 import ./light { Light }
-import ./reel { Reel, traced }
+import ./reel { Reel, thinned, traced }
 import ./shapes { line }
-
-// Threads that are fired a tick apart would blur into one sheet, so only some are drawn.
-const thread_spacing = 3
 
 live cut = Reel(game.attempt)
 var position: F64? = none
@@ -41,7 +38,8 @@ fn seek(tick: Int) {
 }
 
 pub view Highlights() {
-  live threads = @cut.collected.chunks(thread_spacing).map(bits => traced(bits[0].thread, @time))
+  live drawn = thinned(@cut.collected)
+  live threads = @drawn.map(bit => traced(bit.thread, @time))
 
   <g class="wasted"><Light bits={@cut.lost} time={@time}/></g>
   <path
