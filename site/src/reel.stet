@@ -57,8 +57,20 @@ pub fn thinned(bits: [Bit]) -> List<Bit> {
     any bit in bits { identical(drawn, bit) }
   }
 
-  bits.chunks(thread_spacing).map(chunk => chunk[0])
+  var kept = List<Bit>()
+  for bit in bits {
+    if not (kept.last() is some(drawn) and runs_beside(drawn, bit)) { kept.push(bit) }
+  }
+
+  kept
 }
+
+fn runs_beside(ahead: Bit, bit: Bit) -> Bool {
+  ahead.fired_at < bit.fired_at < ahead.fired_at + thread_spacing
+    and route(ahead.thread) == route(bit.thread)
+}
+
+fn route(thread: Thread) -> List<Int?> { thread.legs.map(leg => leg.mirror) }
 
 // The corners of a thread, as far as its light has got.
 pub fn traced(thread: Thread, time: F64) -> List<Vector> {
