@@ -38,6 +38,15 @@ test "the watch and its button fit on the screen together" {
   expect max(watch.y + watch.height, button.y + button.height) <= F64(height)
 }
 
+test "on a phone, the verdict doesn't scroll the replay away" {
+  set_time_limit(120s)
+  tab = open_game()
+  tab.resize(360, 640)
+  fire(tab, after: 3s, hold: 800ms)
+  wait(4s)
+  expect tab.is_focused("Next room") and tab.bounding_box(css(".board")).y >= 0.0
+}
+
 test "pressing things at random breaks nothing" {
   set_time_limit(120s)
   tab = open_game()
