@@ -1,5 +1,5 @@
-import test_tabs { css, role, wait }
-import ./player { counts, fire, fire_button, open_game }
+import test_tabs { BrowserTab, css, role, wait }
+import ./player { choose_room, counts, fire, fire_button, open_game }
 
 with test_tabs
 
@@ -45,6 +45,31 @@ test "on a phone, the verdict doesn't scroll the replay away" {
   fire(tab, after: 3s, hold: 800ms)
   wait(4s)
   expect tab.is_focused("Next room") and tab.bounding_box(css(".board")).y >= 0.0
+}
+
+fn is_in_sight(tab: BrowserTab, target: Str, height: Int) -> Bool {
+  box = tab.bounding_box(target)
+  box.y > -1.0 and box.y + box.height < F64(height) + 1.0
+}
+
+test "the whole watch is in sight whenever an attempt or its replay begins" {
+  set_time_limit(120s)
+  (width, height) = each((320, 568), (375, 553), (390, 664), (820, 1180), (844, 390), (1366, 650))
+  tab = open_game()
+  tab.resize(width, height)
+  for way_on in ["Try again", "Next room"] {
+    fire(tab, after: 3s, hold: 800ms)
+    wait(4s)
+    expect is_in_sight(tab, css(".board"), height) and is_in_sight(tab, way_on, height)
+
+    // The player scrolls to the foot of the page.
+    tab.focus("Sound")
+    tab.click(way_on)
+    expect is_in_sight(tab, css(".board"), height) and is_in_sight(tab, fire_button, height)
+  }
+
+  choose_room(tab, "The Ratchet")
+  expect is_in_sight(tab, css(".board"), height) and is_in_sight(tab, fire_button, height)
 }
 
 test "pressing things at random breaks nothing" {
