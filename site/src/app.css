@@ -31,7 +31,7 @@ h1 em { color: #ff6079 }
     padding: 0.75rem;
   }
 
-  .stage { position: static; height: auto }
+  .stage { position: static; justify-self: center; width: min(100%, 58svh); height: auto }
   .panel { gap: 0.6rem; min-height: 0; padding: 0 }
   h1 { font-size: 1.5rem; text-align: center }
 }

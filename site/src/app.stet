@@ -54,6 +54,13 @@ fn press_key(event: KeyEvent) {
   }
 }
 
+// The clock doesn't wait for a player who has scrolled down to a button.
+task show_watch {
+  restart on game.number, game.is_over
+
+  Window.scroll("html", 0, 0)
+}
+
 view Page() {
   <main
     class="dark"

@@ -52,13 +52,14 @@ fn is_in_sight(tab: BrowserTab, target: Str, height: Int) -> Bool {
   box.y > -1.0 and box.y + box.height < F64(height) + 1.0
 }
 
-test "the whole watch is in sight whenever an attempt or its replay begins" {
+test "the whole watch is in sight at a verdict, after it, and in a new room" {
   set_time_limit(120s)
   (width, height) = each((320, 568), (375, 553), (390, 664), (820, 1180), (844, 390), (1366, 650))
   tab = open_game()
   tab.resize(width, height)
+  tab.set_frame_rate(4)
   for way_on in ["Try again", "Next room"] {
-    fire(tab, after: 3s, hold: 800ms)
+    fire(tab, after: 3s, hold: 750ms)
     wait(4s)
     expect is_in_sight(tab, css(".board"), height) and is_in_sight(tab, way_on, height)
 
