@@ -79,3 +79,14 @@ test "hurrying runs the clock four times as fast, except while firing" {
   wait(1s)
   expect attribute(tab, ".mirror", "transform").ends_with("rotate(196.00)")
 }
+
+test "the last of the light can be hurried while Space is still down" {
+  tab = open_game()
+  tab.key_down("space")
+  wait(4200ms)
+  expect tab.is_visible("The last of the light is still on its way. Hold → to hurry it.")
+  expect attribute(tab, ".mirror", "transform").ends_with("rotate(139.00)")
+  tab.key_down("right")
+  wait(500ms)
+  expect attribute(tab, ".mirror", "transform").ends_with("rotate(169.00)")
+}
