@@ -1,4 +1,4 @@
-import test_tabs { css, wait }
+import test_tabs { BrowserTab, css, wait }
 import ./player { attribute, counts, fire, fire_button, open_game }
 
 with test_tabs
@@ -89,4 +89,26 @@ test "the last of the light can be hurried while Space is still down" {
   tab.key_down("right")
   wait(500ms)
   expect attribute(tab, ".mirror", "transform").ends_with("rotate(169.00)")
+}
+
+test "whatever is held, the clock hurries just when it's asked to and no light is coming out" {
+  // These leave the lantern ready, empty, and shut by a full ruby, with light still on its way.
+  (after, hold, rest) = each((0s, 100ms, 0s), (0s, 4s, 0s), (3s, 3s, 1200ms))
+  (holds_fire, holds_hurry) = (each(false, true), each(false, true))
+  tab = open_game()
+  fire(tab, after, hold)
+  wait(rest)
+  if holds_fire { tab.key_down("space") }
+  if holds_hurry { tab.key_down("right") }
+  (angle, left) = (mirror_angle(tab), counts(tab)[3])
+  wait(200ms)
+
+  is_hurried = holds_hurry and counts(tab)[3] == left
+  expect (mirror_angle(tab) - angle).round() == (if is_hurried { 12.0 } else { 3.0 })
+  expect tab.attribute("Hold to hurry", "aria-pressed") == "{is_hurried}"
+}
+
+fn mirror_angle(tab: BrowserTab) -> F64 {
+  degrees = attribute(tab, ".mirror", "transform").cut_last('(').1?.strip_suffix(")")
+  degrees?.to_float() else panic("the mirror has no angle")
 }
