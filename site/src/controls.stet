@@ -21,7 +21,7 @@ pub view Controls() {
     }
   </HoldButton>
   <div class="tools">
-    <HoldButton lever={:hurry} aria-pressed={levers.is_hurrying}>
+    <HoldButton lever={:hurry} aria-pressed={game.is_hurrying}>
       <Icon name={icons.fast_forward}/>"Hold to hurry"
     </HoldButton>
     <button on.click={game.start_over()}><Icon name={icons.rotate_ccw}/>"Start over"</button>

@@ -23,6 +23,10 @@ pub live can_fire = @attempt.can_fire()
 pub live is_over = @attempt.is_over()
 pub live is_shining = levers.is_firing and @can_fire
 
+// Light that's coming out brings the clock back to its usual pace, or the lantern would be empty in
+// a second.
+pub live is_hurrying = levers.wants_hurry and not @is_shining
+
 // Frames don't fall on whole ticks, and the picture would stutter if it left out the remainder.
 var ticks_due = 0.0
 pub live time = F64(@attempt.now) + @ticks_due
@@ -73,7 +77,7 @@ task keep_time {
   var last_frame = await Window.next_frame()
   loop {
     frame = await Window.next_frame()
-    pace = if levers.is_hurrying { hurried_pace } else { 1.0 }
+    pace = if @is_hurrying { hurried_pace } else { 1.0 }
     @ticks_due += pace * ticks_between(last_frame, frame)
     last_frame = frame
     while @ticks_due >= 1.0 {

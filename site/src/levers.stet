@@ -8,9 +8,7 @@ pub type Grip = key(code: Text) | pointer(id: Int)
 var grips = Map<Grip, Lever>()
 
 pub live is_firing = @grips.any((_, lever) => lever == :fire)
-
-// Firing brings the clock back to its usual pace, or the lantern would be empty in a second.
-pub live is_hurrying = not @is_firing and @grips.any((_, lever) => lever == :hurry)
+pub live wants_hurry = @grips.any((_, lever) => lever == :hurry)
 
 fn grip_of(event: PointerEvent) -> Grip? {
   if event.button == 0 { Grip.pointer(event.id) } else { none }
