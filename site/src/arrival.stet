@@ -8,17 +8,30 @@ import ./leg { Leg, light_speed, times_are_right }
 // begins this much later, and a graze that's over sooner than this isn't looked for.
 const instant = 1e-4
 
+// What the claims allow for that. It's a constant of its own, so that a coarser search breaks them.
+const allowance = 1e-4
+
 // A bounce is timed to within this much of a tick.
 const precision = 1e-9
 
-// The light is within the mirror's reach, and it would change sides within an instant.
+// The light is within the mirror's reach, and still on the side that it came in on, but it would
+// change sides within a millionth of a second.
 pub spec fn is_on_glass(leg: Leg, mirror: Mirror, time: F64) -> Bool {
-  touches(leg.position_at(time), mirror.sweep()) and is_crossing(leg, mirror, time)
+  touches(leg.position_at(time), mirror.sweep())
+    and is_on_first_side(leg, mirror, time)
+    and is_crossing(leg, mirror, time)
+}
+
+spec fn is_on_first_side(leg: Leg, mirror: Mirror, time: F64) -> Bool {
+  (enters, _) = leg.times_inside(mirror.sweep()) else return false
+  side(leg, mirror, time) == side(leg, mirror, max(enters, leg.time + allowance))
 }
 
 spec fn is_crossing(leg: Leg, mirror: Mirror, time: F64) -> Bool {
   any later: F64 {
-    time < later and later - time <= instant and side(leg, mirror, later) != side(leg, mirror, time)
+    time < later
+      and later - time <= allowance
+      and side(leg, mirror, later) != side(leg, mirror, time)
   }
 }
 
@@ -26,7 +39,7 @@ spec fn is_crossing(leg: Leg, mirror: Mirror, time: F64) -> Bool {
 // in on. So it can't have gone through the glass, unless it also came back.
 pub spec fn keeps_its_side(leg: Leg, mirror: Mirror, until: F64) -> Bool {
   (enters, leaves) = leg.times_inside(mirror.sweep()) else return true
-  from = max(enters, leg.time + instant)
+  from = max(enters, leg.time + allowance)
   if from < leaves <= until { side(leg, mirror, from) == side(leg, mirror, leaves) } else { true }
 }
 
@@ -102,6 +115,7 @@ fn change_of_side(leg: Leg, mirror: Mirror, early: Sighting, late: Sighting) -> 
   proved require late.is_in_front() == side(leg, mirror, late.time)
   claim if result is none { early.is_in_front() == late.is_in_front() }
   claim if result is some(found) { early.time <= found < late.time }
+  claim if result is some(found) { side(leg, mirror, found) == early.is_in_front() }
   claim if -2e9 <= early.time and late.time <= 2e9 and result is some(found) {
     is_crossing(leg, mirror, found)
   }

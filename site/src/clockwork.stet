@@ -58,4 +58,9 @@ pub data Mirror { pivot: Vector, reach: F64, angle: F64, motion: Motion }
 pub fn Mirror.angle_at(self, time: F64) -> F64 { @angle + @motion.turn_at(time) }
 
 // All that the glass can touch as it turns.
-pub fn Mirror.sweep(self) -> Circle { Circle { center: @pivot, radius: @reach } }
+pub fn Mirror.sweep(self) -> Circle {
+  // The claims about light measure a mirror by this.
+  claim identical(result.center, @pivot) and identical(result.radius, @reach)
+
+  Circle { center: @pivot, radius: @reach }
+}

@@ -97,9 +97,9 @@ pub fn follow(room: Room, fired_at: Int) -> Thread {
   claim every i in 1..result.legs.size { is_reflection(room, result.legs[i - 1], result.legs[i]) }
   claim if is_in_range { are_arrivals(room, result.legs) }
 
-  // It ends where it says that it does.
+  // It ends where it says that it does, and only fades after twenty seconds.
   claim if is_in_range and result.legs.last() is some(last) {
-    is_stop(room, last, result.ends_at, result.ending, F64(fired_at) + lifetime)
+    is_stop(room, last, result.ends_at, result.ending, F64(fired_at) + 2000.0)
       and misses_glass(room, last, result.ends_at)
   }
 
