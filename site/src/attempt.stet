@@ -29,26 +29,30 @@ pub fn Attempt.light_left(self) -> Int { spool - @bits.size }
 
 pub fn Attempt.tally(self) -> Tally {
   // No light appears from nowhere, and none goes missing.
-  claim @light_left() + result.traveling + result.lost + result.collected == spool
+  claim @light_left() + result.traveling + result.lost + result.collected == 400
+  claim result.lost == @bits.count(bit => bit.state_at(@now) == :lost)
+  claim result.collected == @bits.count(bit => bit.state_at(@now) == :collected)
 
   ledger.count(@bits, @now)
 }
 
-pub fn Attempt.is_ruby_full(self) -> Bool { @tally().collected >= @place.room.capacity }
+pub fn Attempt.is_ruby_full(self) -> Bool {
+  claim result == (@bits.count(bit => bit.state_at(@now) == :collected) >= @place.room.capacity)
+
+  @tally().collected >= @place.room.capacity
+}
 
 // The lantern shuts by itself when the ruby is full.
-pub fn Attempt.can_fire(self) -> Bool { @light_left() > 0 and not @is_ruby_full() }
+pub fn Attempt.can_fire(self) -> Bool {
+  claim result == (@bits.size < 400 and not @is_ruby_full())
+
+  @light_left() > 0 and not @is_ruby_full()
+}
 
 pub fn Attempt.is_over(self) -> Bool {
-  // There's no verdict until every bit is lost or collected, or while the ruby could still be
-  // filled.
-  claim if result {
-    every bit in @bits { bit.state_at(@now) is :lost | :collected }
-  }
-
-  claim if result {
-    @bits.size == spool or @tally().collected >= @place.room.capacity
-  }
+  // The verdict comes just when every bit is lost or collected, and no more can be fired.
+  spec has_landed = every bit in @bits { bit.state_at(@now) is :lost | :collected }
+  claim result == (has_landed and (@bits.size == 400 or @is_ruby_full()))
 
   not @can_fire() and @tally().traveling == 0
 }

@@ -17,6 +17,11 @@ pub fn Reel.new(attempt: Attempt) -> Reel {
     and result.lost.size == attempt.tally().lost
   claim every bit in result.collected { bit.thread.ending == :ruby }
   claim every bit in result.lost { bit.thread.ending != :ruby }
+  claim every bit in attempt.bits {
+    if bit.state_at(attempt.now) == :collected {
+      any kept in result.collected { identical(kept, bit) }
+    }
+  }
 
   Reel {
     collected: attempt.bits.filter(bit => bit.state_at(attempt.now) == :collected),
