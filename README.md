@@ -20,6 +20,21 @@ is kept in the browser.
 
 It's written in Stet, whose pages are experimental. It has been tried only in Chromium.
 
+## Open questions for the owner
+
+1. **May light end up behind a mirror?** Only a mirror's angle matters and not its speed, so after a
+   glancing bounce a fast mirror can overtake the light. The light has been turned once, as by a
+   still mirror, but looks as if it went through, and can go on to be collected. That happens at 57
+   of room 1's 1200 firing times, and at 247 of room 21's. No designed room's ruby can be reached
+   that way, but some dreams' can. The alternatives are to count such light as lost, or to let the
+   glass push it, which breaks the rule of reflection. Either would change dreams that players
+   already have bests in.
+2. **Is light that overflows a full ruby waste?** It counts as collected, so a long ribbon can make
+   up for a few lost bits. Counting it as lost would make Flawless a matter of cutting the ribbon
+   within a few bits.
+3. **Should a reload keep more than the bests?** It drops the attempt and the rim's marks, and opens
+   the first room that hasn't been filled. The room and its marks could be saved too.
+
 ## The rules that it keeps
 
 The proofs are about calls that return. Those marked † allow 0.01 units for rounding, in a watch
@@ -32,27 +47,28 @@ that's 720 wide, and cover light that's fired in an attempt's first 115 days, by
   and reverses the motion across it, to within 1e-9, however many bounces came before. Every bit in
   an attempt follows the path for the tick at which it was fired (attempt.stet).
 - Proved† (thread.stet): each bounce is later than the last, and is on the glass. That is, the light
-  is within the mirror's reach, and would have changed sides within a millionth of a second. Light
-  that crosses a mirror's sweep without bouncing leaves on the side of the glass that it came in on.
+  is within the mirror's reach, is still on the side that it came in on, and would have changed sides
+  within a millionth of a second. Light that crosses a mirror's sweep without bouncing leaves on the
+  side that it came in on. After a bounce, that's the side that it's on a millionth of a second later.
 - Checked on every call: that the sine and cosine of a lantern's or a bounce's angle make a
   direction of length 1.
-- Only tested: that light never goes through the glass and back again unnoticed. A slow model
-  (model.tests) creeps along the path for every tick of a round in rooms 1 to 40, and for samples of
-  later rooms. The search doesn't look for a graze that's over within a millionth of a second, or
-  for a bounce that soon after another. The mirrors' motions, the light's speed, and which way an
-  angle points are only tested too.
+- Only tested: that light never goes through the glass and back again unnoticed, or through it just
+  before fading. A slow model (model.tests) creeps along the path for every tick of a round in rooms
+  1 to 40, and for samples of later rooms. The search doesn't look for a graze that's over within a
+  millionth of a second, or for a bounce that soon after another. The mirrors' motions, the light's
+  speed, where the lantern stands and which way an angle points are only tested too.
 
 **Every bit is counted once, as traveling, lost or collected.**
 
 - Proved (ledger.stet, attempt.stet): at every tick, the three counts add up to the bits that have
   been fired, and with those still in the lantern they make 400. A bit that's lost or collected
-  stays so. An attempt isn't over until every bit is one or the other, and the ruby is full or the
-  lantern is empty. The waste and the grade are as they're given below.
+  stays so. An open lantern fires just when it has light left and the ruby isn't full. An attempt is
+  over just when no light is traveling and no more can be fired. The waste and the grade are as
+  they're given below.
 - Proved† (thread.stet, ledger.stet, attempt.stet): a bit travels until its path ends, rounded up to
   a tick, which is within twenty seconds. A collected bit ends touching the ruby. A lost one ends on
   an onyx or the wall, or fades at twenty seconds. No light passes through the ruby or an onyx.
-- Only tested: that light stays inside the wall, that following it comes to an end, and that an
-  attempt is over as soon as it can be.
+- Only tested: that light stays inside the wall, and that following it comes to an end.
 
 **A room is used only after a tested firing time reaches the ruby.**
 
@@ -61,28 +77,33 @@ that's 720 wide, and cover light that's fired in an attempt's first 115 days, by
   supply, is long enough to fill the ruby, and has only bits that would be collected. Each of their
   paths ends touching the ruby†. An attempt can't be made in a room that hasn't passed.
 - Only tested: that rooms 1 to 40 and samples of later ones do pass, and that playing the firings of
-  the first 24 wastes nothing. If the search for a dream found no room, opening it would show an
-  error.
+  the first 24 wastes nothing. The search for a dream gives up after 200,000 sketches, and that room
+  then couldn't be opened. None of the first 10,000 dreams takes more than 1,500.
 
 **The replay, the rim and the saved bests agree with what happened.**
 
-- Proved (reel.stet, progress.stet): the replay is given as many successful and wasted bits as were
-  collected and lost, and none in the wrong group. Recording a result keeps the lesser waste for
-  that room, and leaves the other rooms' bests alone.
-- Only tested: that a mark on the rim holds in later rounds, all that the page draws, its controls,
-  and the saving itself. The tests check which notes are played, but not how they sound.
+- Proved (reel.stet): the replay is given every bit that was collected, as many wasted bits as were
+  lost, and none in the wrong group. For each collected bit it's given a thread to draw: the bit's
+  own, or one that was fired at most two ticks earlier and met the same mirrors.
+- Proved (attempt.stet, progress.stet): a ruby has a score once it's full. That never changes, and is
+  the waste that the attempt ends with. Recording a result keeps the lesser waste for that room, and
+  leaves the other rooms' bests alone.
+- Only tested: that a full ruby is recorded at once (after every event and frame of the page tests),
+  that a mark on the rim holds in later rounds, all that the page draws, its controls, and the saving
+  itself. The tests check which notes are played, but not how they sound.
 
 ## Where the brief was silent
 
 - The lantern lets out 100 bits a second and holds 400. It shuts when the ruby is full, and an
   attempt ends once it's shut or empty and no light is traveling.
-- Light that reaches a full ruby still counts as collected. Light is lost on the wall or an onyx,
-  or by fading after twenty seconds.
+- The button is read once a frame, so a tap that falls between two frames lets nothing out. The clock
+  doesn't hurry while light is coming out.
+- Light is lost on the wall or an onyx, or by fading after twenty seconds. It passes the lantern.
 - Waste is the lost share of the light that was fired, rounded up. A full ruby is flawless at 5% or
   less, bright at 35% or less, and otherwise cloudy.
-- Both faces of a mirror reflect. Only its angle matters and not its speed, so after a glancing
-  bounce a fast mirror can overtake the light, and leave it on the other side. The light has then
-  been turned once, as by a still mirror, and can go on to be collected.
+- A grade is saved as the ruby fills, with the light that's still out counted by where it will end.
+- Both faces of a mirror reflect.
+- The page scrolls to its top when a verdict comes or goes, and in a new room.
 
 ## The code
 
