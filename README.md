@@ -47,9 +47,10 @@ that's 720 wide, and cover light that's fired in an attempt's first 115 days, by
   and reverses the motion across it, to within 1e-9, however many bounces came before. Every bit in
   an attempt follows the path for the tick at which it was fired (attempt.stet).
 - Proved† (thread.stet): each bounce is later than the last, and is on the glass. That is, the light
-  is within the mirror's reach, is still on the side that it came in on, and would have changed sides
-  within a millionth of a second. Light that crosses a mirror's sweep without bouncing leaves on the
-  side that it came in on. After a bounce, that's the side that it's on a millionth of a second later.
+  is within the mirror's reach, is still on the side that it came in on, and would have changed
+  sides within a millionth of a second. Light that crosses a mirror's sweep without bouncing leaves
+  on the side that it came in on. After a bounce, that's the side that it's on a millionth of a
+  second later.
 - Checked on every call: that the sine and cosine of a lantern's or a bounce's angle make a
   direction of length 1.
 - Only tested: that light never goes through the glass and back again unnoticed, or through it just
@@ -85,19 +86,19 @@ that's 720 wide, and cover light that's fired in an attempt's first 115 days, by
 - Proved (reel.stet): the replay is given every bit that was collected, as many wasted bits as were
   lost, and none in the wrong group. For each collected bit it's given a thread to draw: the bit's
   own, or one that was fired at most two ticks earlier and met the same mirrors.
-- Proved (attempt.stet, progress.stet): a ruby has a score once it's full. That never changes, and is
-  the waste that the attempt ends with. Recording a result keeps the lesser waste for that room, and
-  leaves the other rooms' bests alone.
+- Proved (attempt.stet, progress.stet): a ruby has a score once it's full. That never changes, and
+  is the waste that the attempt ends with. Recording a result keeps the lesser waste for that room,
+  and leaves the other rooms' bests alone.
 - Only tested: that a full ruby is recorded at once (after every event and frame of the page tests),
-  that a mark on the rim holds in later rounds, all that the page draws, its controls, and the saving
-  itself. The tests check which notes are played, but not how they sound.
+  that a mark on the rim holds in later rounds, all that the page draws, its controls, and the
+  saving itself. The tests check which notes are played, but not how they sound.
 
 ## Where the brief was silent
 
 - The lantern lets out 100 bits a second and holds 400. It shuts when the ruby is full, and an
   attempt ends once it's shut or empty and no light is traveling.
-- The button is read once a frame, so a tap that falls between two frames lets nothing out. The clock
-  doesn't hurry while light is coming out.
+- The button is read once a frame, so a tap that falls between two frames lets nothing out. The
+  clock doesn't hurry while light is coming out.
 - Light is lost on the wall or an onyx, or by fading after twenty seconds. It passes the lantern.
 - Waste is the lost share of the light that was fired, rounded up. A full ruby is flawless at 5% or
   less, bright at 35% or less, and otherwise cloudy.
