@@ -10,8 +10,8 @@ gathers again. Fill the ruby, and waste as little as you can.
 - **Watch the replay,** which draws the successful threads in gold. You can pause it and scrub it.
 - Hold → to hurry the clock. S starts over, H shows a hint, R lists the rooms and ? explains it all.
 
-There are twelve designed rooms, and after them the game dreams up more. Your best result in each
-is kept in the browser.
+There are twelve designed rooms, then six with a winding key, and after them the game dreams up
+more. Your best result in each is kept in the browser.
 
     stet run --watch    # serves it at http://127.0.0.1:8080, with Node 22.15 or later
     stet prove
@@ -22,18 +22,27 @@ It's written in Stet, whose pages are experimental. It has been tried only in Ch
 
 ## Open questions for the owner
 
-1. **May light end up behind a mirror?** Only a mirror's angle matters and not its speed, so after a
-   glancing bounce a fast mirror can overtake the light. The light has been turned once, as by a
-   still mirror, but looks as if it went through, and can go on to be collected. That happens at 57
-   of room 1's 1200 firing times, and at 247 of room 21's. No designed room's ruby can be reached
-   that way, but some dreams' can. The alternatives are to count such light as lost, or to let the
-   glass push it, which breaks the rule of reflection. Either would change dreams that players
-   already have bests in.
-2. **Is light that overflows a full ruby waste?** It counts as collected, so a long ribbon can make
-   up for a few lost bits. Counting it as lost would make Flawless a matter of cutting the ribbon
-   within a few bits.
-3. **Should a reload keep more than the bests?** It drops the attempt and the rim's marks, and opens
-   the first room that hasn't been filled. The room and its marks could be saved too.
+1. **Should the rim rewind in every room's replay?** It does in a room with a key. The others keep
+   the finished attempt's marks on the rim throughout, as they always have.
+
+## The winding key
+
+Six rooms have one brass mirror, which you set with a key. Work out where the light should go first.
+
+- **D** turns the key a notch clockwise and **A** a notch back, and so do the two buttons beside the
+  row of notches. The notches run from 0 to 11 and wrap. Each adds 15° to the brass mirror's angle,
+  on top of its clockwork. A turn costs no light and no time, so one ruby can be filled from several
+  notches. Holding A or D turns it only once.
+- **The key is locked** while light is traveling, and once the lantern is empty or the ruby is full.
+  The page says which, and a press is then ignored.
+- **Each notch has its own marks,** and the rim shows the present notch's. In the row of notches,
+  one that has any mark is gray, or gold if it has a gold one. Starting over keeps the notch and the
+  marks, but forgets light that was still on its way to an unfilled ruby, as in any room. Leaving
+  the room clears them, and a room opens on notch 0.
+- **The replay** shows the mirror, its notch and the rim as they were at each moment.
+- **The hint** names the tested notch, and shows its gold band only there. Its dots follow the
+  present notch.
+- No light reaches the ruby on notch 0, and at most four notches let any reach it.
 
 ## The rules that it keeps
 
@@ -95,6 +104,13 @@ that's 720 wide, and cover light that's fired in an attempt's first 115 days, by
 
 ## Where the brief was silent
 
+- A fast mirror may overtake light. Only a mirror's angle matters and not its speed, so after a
+  glancing bounce the light can look as if it went through, and can go on to be collected.
+- Light that overflows a full ruby is collected.
+- A reload keeps only the bests, besides the sound's switch. It drops the attempt, the notch and the
+  rim's marks, and opens the first room that hasn't been filled.
+- Rooms are numbered in the order of play, so Dream No. 1 is room 19. Bests that were saved before
+  there was a key stay with their rooms and dreams.
 - The lantern lets out 100 bits a second and holds 400. It shuts when the ruby is full, and an
   attempt ends once it's shut or empty and no light is traveling.
 - The button is read once a frame, so a tap that falls between two frames lets nothing out. The
