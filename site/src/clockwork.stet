@@ -51,11 +51,24 @@ fn ratcheted(steps: F64) -> F64 {
   steps.floor() + jump * jump * (3.0 - 2.0 * jump)
 }
 
-// The glass extends `reach` to each side of the pivot. `angle` is how it lies at time 0.
-pub data Mirror { pivot: Vector, reach: F64, angle: F64, motion: Motion }
+// The glass extends `reach` to each side of the pivot. `angle` is how it lies at time 0. A brass
+// mirror is one that the player sets with the winding key.
+pub data Mirror { pivot: Vector, reach: F64, angle: F64, motion: Motion, is_brass: Bool = false }
   where pivot.is_within(1000.0) and 1.0 <= reach <= 1000.0
 
 pub fn Mirror.angle_at(self, time: F64) -> F64 { @angle + @motion.turn_at(time) }
+
+// The key's notches add up to half a turn, so the one after the last is the first again.
+pub const notch_count = 12
+pub type Notch = Int where 0 <= it < notch_count
+
+pub fn Mirror.on_notch(self, notch: Notch) -> Mirror {
+  if @is_brass {
+    Mirror { ..self, angle: @angle + 180.0 / F64(notch_count) * F64(notch) }
+  } else {
+    self
+  }
+}
 
 // All that the glass can touch as it turns.
 pub fn Mirror.sweep(self) -> Circle {

@@ -1,4 +1,4 @@
-import ./clockwork { Mirror }
+import ./clockwork { Mirror, Notch }
 import ./geometry { Circle, Vector, checked_direction }
 
 // Every room is the inside of a watch case.
@@ -24,6 +24,21 @@ pub data Room {
   onyxes: List<Circle> = [],
   ruby: Circle,
   capacity: Int,
+}
+
+pub fn Room.has_key(self) -> Bool { @mirrors.any(mirror => mirror.is_brass) }
+
+// The room that light meets when the key is on this notch. Rooms are laid out on notch 0.
+pub fn Room.on_notch(self, notch: Notch) -> Room {
+  // Each notch adds 15° to the brass mirror, and changes nothing else, not even its clockwork.
+  claim identical(result, Room { ..self, mirrors: result.mirrors })
+  claim result.mirrors.size == @mirrors.size
+  claim every i, mirror in @mirrors {
+    angle = if mirror.is_brass { mirror.angle + 15.0 * F64(notch) } else { mirror.angle }
+    identical(result.mirrors[i], Mirror { ..mirror, angle })
+  }
+
+  Room { ..self, mirrors: @mirrors.map(mirror => mirror.on_notch(notch)) }
 }
 
 // Whether every piece is inside the wall, with a little space around it.

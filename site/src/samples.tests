@@ -32,6 +32,13 @@ pub fn tested_corner() -> TestedRoom {
   try_out(corner_room(), Firing { from: 52, to: 149 }) else panic("the corner room has a window")
 }
 
+// The corner room with a brass mirror. Its wheel turns a notch's worth in 100 ticks, so the bits
+// from 52 to 148 are collected on notch 2, and each notch further on makes that 100 ticks earlier.
+pub fn brass_corner() -> Room {
+  brass = Mirror { ..corner_room().mirrors[0], angle: -30.0, is_brass: true }
+  Room { ..corner_room(), mirrors: [brass] }
+}
+
 // One of the game's own rooms.
 pub fn opened(number: Int) -> TestedRoom {
   rooms.open(number) else panic("room {number} failed its test")

@@ -1,4 +1,5 @@
 // The game only takes a TestedRoom, and `try_out` is the only way to get one.
+import ./clockwork { Notch }
 import ./contact { touches }
 import ./room { Room }
 import ./thread { follow, horizon }
@@ -18,22 +19,32 @@ spec fn solves(firing: Firing, room: Room) -> Bool {
     and every tick in firing.from..firing.to { reaches_ruby(room, tick) }
 }
 
-pub type TestedRoom { pub readonly room: Room, pub readonly firing: Firing }
-  claim solves(@firing, @room)
+// `firing` was tested with the key on `notch`, which makes no difference in a room that has none.
+pub type TestedRoom {
+  pub readonly room: Room,
+  pub readonly firing: Firing,
+  pub readonly notch: Notch,
+}
+  claim solves(@firing, @room.on_notch(@notch))
   // That light isn't just said to have reached the ruby. It ends there.
   claim every tick in @firing.from..@firing.to {
-    if tick <= horizon { touches(follow(@room, tick).end(), @room.ruby) }
+    if tick <= horizon {
+      touches(follow(@room.on_notch(@notch), tick).end(), @room.ruby)
+    }
   }
 
-pub fn try_out(room: Room, firing: Firing) -> TestedRoom? {
-  claim (result is not none) == solves(firing, room)
-  claim if result is some(passed) { identical(passed.room, room) and passed.firing == firing }
+pub fn try_out(room: Room, firing: Firing, notch: Notch = 0) -> TestedRoom? {
+  claim (result is not none) == solves(firing, room.on_notch(notch))
+  claim if result is some(passed) {
+    identical(passed.room, room) and passed.firing == firing and passed.notch == notch
+  }
 
   if not (0 < firing.from < firing.to) { return none }
   if not (0 < room.capacity <= firing.to - firing.from <= spool) { return none }
+  wound = room.on_notch(notch)
   for tick in firing.from..firing.to {
-    if not reaches_ruby(room, tick) { return none }
+    if not reaches_ruby(wound, tick) { return none }
   }
 
-  TestedRoom { room, firing }
+  TestedRoom { room, firing, notch }
 }
