@@ -1,21 +1,42 @@
 // One try at a room, from a full lantern until the last bit has come to rest.
+import ./clockwork { Notch, notch_count }
 import ./contact { touches }
 import ./ledger { Bit, Tally }
 import ./tested_room { TestedRoom, spool }
 import ./thread { follow, horizon }
 
+// From the tick `at` on, the key was on this notch.
+data Turn { at: Int, notch: Notch }
+
+pub type Way = clockwise | back
+
+// Why the key won't turn.
+pub type Lock = ruby_full | lantern_empty | light_traveling
+
 pub type Attempt {
   pub readonly place: TestedRoom,
   pub readonly now: Int = 0,
   pub readonly bits: List<Bit> = [],
+  first_notch: Notch,
+  turns: List<Turn> = [],
 }
   // The lantern never gives more light than it holds, or two bits in one tick.
   claim @bits.size <= spool
   claim every i in 1..@bits.size { @bits[i - 1].fired_at < @bits[i].fired_at }
   claim every bit in @bits { 0 < bit.fired_at <= @now }
   claim @now >= 0
-  // Each bit takes the path that belongs to this room and to its own firing time.
-  claim every bit in @bits { identical(bit.thread, follow(@place.room, bit.fired_at)) }
+  // Each bit takes the path that belongs to this room and to its own notch and firing time.
+  claim every bit in @bits {
+    identical(bit.thread, follow(@place.room.on_notch(bit.notch), bit.fired_at))
+  }
+  // The key is on a bit's notch for as long as that bit travels, in play and in the replay.
+  claim every bit in @bits {
+    every tick: Int {
+      if bit.state_at(tick) == :traveling { @notch_at(tick) == bit.notch }
+    }
+  }
+  // No turn is kept for later.
+  claim every turn in @turns { turn.at <= @now }
   // The ruby is only ever filled by light that touches it.
   claim every bit in @bits {
     if bit.fired_at <= horizon and bit.thread.ending == :ruby {
@@ -23,7 +44,18 @@ pub type Attempt {
     }
   }
 
-pub fn Attempt.new(place: TestedRoom) -> Attempt { Attempt { place } }
+pub fn Attempt.new(place: TestedRoom, notch: Notch = 0) -> Attempt {
+  claim result.notch() == notch
+
+  Attempt { place, first_notch: notch }
+}
+
+// Where the key was at a tick, after any turns in that tick.
+pub fn Attempt.notch_at(self, tick: Int) -> Notch {
+  @turns.last_where(turn => turn.at <= tick)?.notch else @first_notch
+}
+
+pub fn Attempt.notch(self) -> Notch { @notch_at(@now) }
 
 pub fn Attempt.light_left(self) -> Int { spool - @bits.size }
 
@@ -71,6 +103,41 @@ pub fn Attempt.score(self) -> Int? {
   if @is_ruby_full() { ledger.count(@bits, @known_until()).waste() } else { none }
 }
 
+pub fn Attempt.lock(self) -> Lock? {
+  spec has_landed = every bit in @bits { bit.state_at(@now) is :lost | :collected }
+  claim (result is none) == (has_landed and @bits.size < 400 and not @is_ruby_full())
+
+  // The reason that's given is true.
+  claim match result {
+    some(:ruby_full) => @is_ruby_full()
+    some(:lantern_empty) => @bits.size == 400
+    some(:light_traveling) => not has_landed
+    none => true
+  }
+
+  if @is_ruby_full() { return :ruby_full }
+  if @light_left() == 0 { return :lantern_empty }
+  if @tally().traveling > 0 { :light_traveling } else { none }
+}
+
+// Turns the key by a notch, if there is one and it isn't locked.
+pub fn Attempt.turn_key(edit self, way: Way) {
+  spec is_free = old @place.room.has_key() and old @lock() is none
+  claim if not is_free { identical(self, old self) }
+  claim if is_free and way == :clockwise { @notch() == (old @notch() + 1) % 12 }
+  claim if is_free and way == :back { @notch() == (old @notch() + 11) % 12 }
+
+  // It costs no light and no time, and changes no bit's path and nothing that has happened.
+  claim identical(@bits, old @bits) and @now == old @now and identical(@place, old @place)
+  claim every tick: Int {
+    if tick < @now { @notch_at(tick) == (old self).notch_at(tick) }
+  }
+
+  if not @place.room.has_key() or @lock() is not none { return }
+  step = if way == :clockwise { 1 } else { -1 }
+  @turns.push(Turn { at: @now, notch: (@notch() + step).floor_mod(notch_count) })
+}
+
 // Moves on by one tick, in which an open lantern lets out one bit.
 pub fn Attempt.tick(edit self, is_open: Bool) {
   claim @now == old @now + 1
@@ -78,13 +145,16 @@ pub fn Attempt.tick(edit self, is_open: Bool) {
   claim every i, bit in old @bits { identical(@bits[i], bit) }
   claim if @bits.size > old @bits.size { @bits[@bits.size - 1].fired_at == @now }
   claim identical(@place, old @place)
+  claim @notch() == old @notch()
+  claim every tick: Int { @notch_at(tick) == (old self).notch_at(tick) }
 
   // So a score can be saved as soon as there is one.
   claim if old @score() is some(waste) { @score() == waste }
 
   fires = is_open and @can_fire()
+  notch = @notch()
   @now += 1
   if fires {
-    @bits.push(Bit { fired_at: @now, thread: follow(@place.room, @now) })
+    @bits.push(Bit { fired_at: @now, thread: follow(@place.room.on_notch(notch), @now), notch })
   }
 }

@@ -1,4 +1,4 @@
-import ./samples { opened, play, tested_corner }
+import ./samples { opened, play, play_on, tested_brass_corner, tested_corner }
 import ./tested_room { Firing }
 
 test "holding lets out a bit a tick, and letting go cuts the ribbon" {
@@ -73,4 +73,33 @@ test "however the button is pressed, the counts are those of a running total" (
   // The score that's saved as the ruby fills is the one that the verdict gives.
   is_full = collected >= place.room.capacity
   expect first_score == (if is_full { some((100 * lost).ceil_div(400 - left)) } else { none })
+}
+
+test "the key wraps both ways, and a room without one stays on notch 0" {
+  var attempt = Attempt(tested_brass_corner()), keyless = Attempt(tested_corner())
+  attempt.turn_key(:back)
+  expect attempt.notch() == 11
+  attempt.turn_key(:clockwise)
+  expect attempt.notch() == 0
+  keyless.turn_key(each(Way.all))
+  expect keyless.notch() == 0
+}
+
+test "one ruby is filled from two notches, and the key's past is kept" {
+  var attempt = Attempt(tested_brass_corner(), notch: 2)
+  play_on(edit attempt, [Firing { from: 100, to: 130 }], 300)
+  attempt.turn_key(:clockwise)
+  expect attempt.lock() == Lock.light_traveling and attempt.notch() == 2
+
+  play_on(edit attempt, [], 600)
+  attempt.turn_key(:back)
+  play_on(edit attempt, [Firing { from: 1400, to: 1430 }], 1800)
+  expect attempt.tally() == Tally { collected: 60 } and attempt.lock() == Lock.ruby_full
+  expect [-40, 300, 599, 600, 2000].map(tick => attempt.notch_at(tick)) == [2, 2, 2, 1, 1]
+}
+
+test "an empty lantern locks the key, before and after its light lands" {
+  var attempt = play(tested_brass_corner(), [Firing { from: 500, to: 900 }], each(900, 2000))
+  attempt.turn_key(:clockwise)
+  expect attempt.lock() == Lock.lantern_empty and attempt.notch() == 0
 }

@@ -1,9 +1,10 @@
 // Counts the light. Nothing here is a running total: a bit's state follows from its thread and the
 // time, so the same count serves the game and its replay.
+import ./clockwork { Notch }
 import ./thread { Thread }
 
-// The lantern lets out one bit in each tick that it's open.
-pub data Bit { fired_at: Int, thread: Thread }
+// The lantern lets out one bit in each tick that it's open. `notch` is where the key was.
+pub data Bit { fired_at: Int, thread: Thread, notch: Notch = 0 }
 
 // The first tick at which the bit is no longer traveling.
 pub fn Bit.settles_at(self) -> Int { @thread.ends_at.ceil().to_int_clamped() }

@@ -39,6 +39,10 @@ pub fn brass_corner() -> Room {
   Room { ..corner_room(), mirrors: [brass] }
 }
 
+pub fn tested_brass_corner() -> TestedRoom {
+  try_out(brass_corner(), Firing { from: 52, to: 149 }, notch: 2) else panic("notch 2 has a window")
+}
+
 // One of the game's own rooms.
 pub fn opened(number: Int) -> TestedRoom {
   rooms.open(number) else panic("room {number} failed its test")
@@ -52,9 +56,12 @@ pub const motions: List<Motion> = [
 // Holds the button during each firing, and stops at the tick `until`.
 pub fn play(place: TestedRoom, firings: [Firing], until: Int) -> Attempt {
   var attempt = Attempt(place)
-  for tick in 1..=until {
+  play_on(edit attempt, firings, until)
+  attempt
+}
+
+pub fn play_on(edit attempt: Attempt, firings: [Firing], until: Int) {
+  for tick in attempt.now + 1..=until {
     attempt.tick(firings.any(firing => firing.from <= tick < firing.to))
   }
-
-  attempt
 }
