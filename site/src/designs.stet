@@ -1,13 +1,17 @@
-// The twelve rooms that were laid out in advance, each with a firing that should solve it.
-import ./clockwork { Mirror, Motion }
+// The rooms that were laid out in advance, each with a firing and a notch that should solve it.
+import ./clockwork { Mirror, Motion, Notch }
 import ./geometry { Circle, Vector }
 import ./room { Lantern, Room }
 import ./tested_room { Firing }
 
-pub data Design { title: Text, advice: Text, room: Room, firing: Firing }
+pub data Design { title: Text, advice: Text, room: Room, firing: Firing, notch: Notch = 0 }
 
 fn mirror(x: F64, y: F64, reach: F64, angle: F64, motion: Motion) -> Mirror {
   Mirror { pivot: Vector(x, y), reach, angle, motion }
+}
+
+fn brass(x: F64, y: F64, reach: F64, angle: F64, motion: Motion) -> Mirror {
+  Mirror { pivot: Vector(x, y), reach, angle, motion, is_brass: true }
 }
 
 fn circle(x: F64, y: F64, radius: F64) -> Circle { Circle { center: Vector(x, y), radius } }
@@ -191,5 +195,17 @@ pub const designs: List<Design> = [
       capacity: 55,
     },
     firing: Firing { from: 344, to: 424 },
+  },
+  Design {
+    title: "The Winding Key",
+    advice: "The brass mirror is yours to set. Turn it until it could send light to the ruby.",
+    room: Room {
+      lantern: Lantern { bearing: 180.0, aim: 0.0 },
+      mirrors: [brass(0.0, 10.0, reach: 70.0, angle: 90.0, motion: :pendulum(12.0, 1))],
+      ruby: circle(90.0, -240.0, radius: 36.0),
+      capacity: 70,
+    },
+    firing: Firing { from: 420, to: 550 },
+    notch: 4,
   },
 ]

@@ -35,3 +35,10 @@ pub fn choose_room(tab: BrowserTab, title: Str) {
   tab.click("Rooms")
   tab.click(css(".tray button span", text: title))
 }
+
+// Reloads with these bests in the first rooms, as they were saved when Dream No. 1 was room 13.
+pub fn load_old_save(tab: BrowserTab, wastes: [Int]) {
+  records = List.filled_by(wastes.size, i => "\{\"room\":{i + 1},\"waste\":{wastes[i]}}")
+  tab.store(:local, "progress", "\{\"records\":[{records.join(",")}]}")
+  tab.reload()
+}

@@ -1,6 +1,6 @@
 import test_tabs { BrowserTab, becomes_true, css, wait }
-import ./player { attribute, counts, fire, open_game }
-import ./samples { opened }
+import ./player { attribute, choose_room, counts, fire, load_old_save, open_game }
+import ./samples { dreamed }
 import ./thread
 
 with test_tabs
@@ -43,15 +43,14 @@ test "each gold thread runs from the lantern to the ruby" {
 
 test "a lone bit that found its own way to the ruby has its thread drawn" {
   tab = open_game()
-  records = List.filled_by(20, i => "\{\"room\":{i + 1},\"waste\":0}")
-  tab.store(:local, "progress", "\{\"records\":[{records.join(",")}]}")
-  tab.reload()
+  load_old_save(tab, List.filled(20, 0))
+  choose_room(tab, "Dream No. 9")
 
-  // In room 21, the bits of 17 and 18 get there by two bounces, and that of 31 by three.
+  // In this dream, the bits of 17 and 18 get there by two bounces, and that of 31 by three.
   fire(tab, after: 100ms, hold: 300ms)
   fire(tab, after: 2800ms, hold: 700ms)
   expect becomes_true(25s, () => tab.is_visible("Next room"))
-  lone = thread.follow(opened(21).room, 31)
+  lone = thread.follow(dreamed(9).room, 31)
   expect lone.ending == :ruby and counts(tab)[0] == 73
   expect attribute(tab, ".threads", "d").contains(line(traced(lone, lone.ends_at)))
 }

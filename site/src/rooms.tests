@@ -1,29 +1,39 @@
+import ./attempt { Attempt }
 import ./model { check_against_model }
-import ./samples { opened, play }
+import ./room { Room }
+import ./samples { dreamed, opened, play_on }
 import ./thread { follow }
 
 test "each room's tested firing, when it's played, fills the ruby with no waste" {
-  place = opened(each(1..=24))
-  attempt = play(place, [place.firing], 2000)
+  place = opened(each(1..=designed_count + 12))
+  var attempt = Attempt(place)
+  for _ in 0..place.notch { attempt.turn_key(:clockwise) }
+  play_on(edit attempt, [place.firing], 2000)
   expect attempt.is_over() and attempt.is_ruby_full() and attempt.tally().lost == 0
 }
 
 test "each room is tidy, and leaves a fifth of a second for human hands" {
-  place = opened(each(1..=24))
+  place = opened(each(1..=designed_count + 12))
   expect place.room.is_tidy()
   expect place.firing.to - place.firing.from >= place.room.capacity + 20
   expect place.firing.from >= 150
 }
 
-test "in the first forty rooms, light that's fired at any tick of a round obeys the model" {
+// The room on each notch that it has.
+fn settings(room: Room) -> List<Room> {
+  if room.has_key() { List.filled_by(12, notch => room.on_notch(notch)) } else { [room] }
+}
+
+test "up to Dream No. 28, light that's fired at any tick, on any notch, obeys the model" {
   set_time_limit(120s)
-  room = opened(each(1..=40)).room
-  for tick in 1..=1200 { check_against_model(room, tick) }
+  for room in settings(opened(each(1..=designed_count + 28)).room) {
+    for tick in 1..=1200 { check_against_model(room, tick) }
+  }
 }
 
 test "a later room opens too, and its light obeys the model" (beyond: u16, tick: u16) {
   set_time_limit(120s)
-  place = opened(41 + Int(beyond))
+  place = dreamed(29 + Int(beyond))
   expect place.room.is_tidy()
   check_against_model(place.room, tick)
   for tested in place.firing.from..place.firing.to { check_against_model(place.room, tested) }
@@ -34,7 +44,7 @@ fn routes(number: Int) -> List<List<Int>> {
   place = opened(number)
   var found = List<List<Int>>()
   for tick in place.firing.from..place.firing.to {
-    route = follow(place.room, tick).legs.filter_map(leg => leg.mirror)
+    route = follow(place.room.on_notch(place.notch), tick).legs.filter_map(leg => leg.mirror)
     if not found.has(route) { found.push(route) }
   }
 
@@ -53,23 +63,49 @@ test "the light does what each room's advice says" {
 expect open(0) is none
 
 test "a dream is the same each time, and differs from the next" {
-  expect opened(13).room == opened(13).room
-  expect opened(13).room != opened(16).room
-  expect [13, 14, 15].map(number => opened(number).room.mirrors.size) == [2, 3, 4]
+  expect dreamed(1).room == dreamed(1).room
+  expect dreamed(1).room != dreamed(4).room
+  expect [1, 2, 3].map(nth => dreamed(nth).room.mirrors.size) == [2, 3, 4]
 }
 
-// Bests are saved by a room's number, so a new layout would inherit a grade that it hadn't earned.
+// Bests are saved by a room's serial, so a new layout would inherit a grade that it hadn't earned.
 test "the dreams are the ones that players have already been given" {
-  firings = [13, 14, 15, 37, 999].map(number => opened(number).firing)
+  firings = [1, 2, 3, 25, 987].map(nth => dreamed(nth).firing)
   expect firings.map(it => (it.from, it.to))
     == [(791, 882), (286, 364), (774, 852), (796, 886), (747, 819)]
 }
 
 test "a mark on the rim still holds in the next round, and a day later" {
   set_time_limit(120s)
-  room = opened(each(1..=24)).room
-  for tick in 1..=1200 {
-    endings = [0, 1, 7200].map(rounds => follow(room, tick + 1200 * rounds).ending)
-    expect endings.all(ending => ending == endings[0])
+  for room in settings(opened(each(1..=designed_count + 12)).room) {
+    for tick in 1..=1200 {
+      endings = [0, 1, 7200].map(rounds => follow(room, tick + 1200 * rounds).ending)
+      expect endings.all(ending => ending == endings[0])
+    }
+  }
+}
+
+// The runs of a round's firing ticks that reach the ruby, each with both of its ends.
+fn windows(room: Room) -> List<(Int, Int)> {
+  var found = List<(Int, Int)>()
+  for tick in 0..1200 {
+    if follow(room, tick).ending != :ruby { continue }
+    if found.last()?.1 == tick - 1 {
+      found[found.size - 1].1 = tick
+    } else {
+      found.push((tick, tick))
+    }
+  }
+
+  found
+}
+
+test "case 1: in The Winding Key, only notches 3 and 4 reach the ruby" {
+  notch = each(0..12)
+  found = windows(opened(13).room.on_notch(notch))
+  match notch {
+    3 => expect found == [(0, 291), (1053, 1199)]
+    4 => expect found == [(407, 562), (782, 932)]
+    else => expect found == []
   }
 }

@@ -48,6 +48,8 @@ pub fn opened(number: Int) -> TestedRoom {
   rooms.open(number) else panic("room {number} failed its test")
 }
 
+pub fn dreamed(nth: Int) -> TestedRoom { opened(rooms.designed_count + nth) }
+
 // Each kind of clockwork, both ways, from the slowest that the game has to the fastest.
 pub const motions: List<Motion> = [
   :wheel(1), :wheel(-3), :pendulum(16.0, 2), :pendulum(-31.0, 3), :ratchet(6), :ratchet(-9),

@@ -2,7 +2,7 @@ import ./clockwork { Mirror, Motion }
 import ./geometry { Circle }
 import ./model { check_against_model, seen_from }
 import ./room { Lantern }
-import ./samples { corner_room, motions, open_room, opened }
+import ./samples { corner_room, dreamed, motions, open_room, opened }
 
 test "light goes straight until the ruby, an onyx or the wall stops it" {
   direct = follow(open_room(), 7)
@@ -68,8 +68,8 @@ test "light bounces only on glass, and passes through nothing" (fired_at: u16, t
 }
 
 test "a graze that's over within a tick is still a bounce" {
-  (number, tick) = each((15, 501), (21, 76), (37, 885))
-  check_against_model(opened(number).room, tick)
+  (nth, tick) = each((3, 501), (9, 76), (25, 885))
+  check_against_model(dreamed(nth).room, tick)
 }
 
 test "a graze is found even if it's over in three millionths of a second" {
@@ -120,7 +120,7 @@ test "a wheel and a ratchet overtake light in the game's own rooms, and it can s
   expect overtakings(opened(1).room, 660) == [true, false, true]
   expect overtakings(opened(8).room, 180) == [true, false]
 
-  place = opened(23)
+  place = dreamed(11)
   ticks = List.filled_by(place.firing.to - place.firing.from, i => place.firing.from + i)
   expect ticks.count(tick => overtakings(place.room, tick).has(true)) == 14
 }

@@ -1,5 +1,6 @@
 import test_tabs { BrowserTab, css, wait }
 import ./player { attribute, choose_room, counts, fire, open_game }
+import ./samples { dreamed }
 
 with test_tabs
 
@@ -104,19 +105,25 @@ test "progress that can't be read starts the game afresh" {
   expect heading(tab) == ["Room 1", "The First Mirror"]
 }
 
-test "the dreams follow the last room, and the tray offers one more than have been filled" {
+test "the rooms with a key follow Grand Complication" {
   tab = open_game()
   choose_room(tab, "Grand Complication")
   fire(tab, after: 3500ms, hold: 700ms)
   wait(13s)
   tab.click("Next room")
-  expect heading(tab) == ["Room 13", "Dream No. 1"]
+  expect heading(tab) == ["Room 13", "The Winding Key"]
+}
 
-  firing = rooms.open(13)?.firing else panic("the first dream failed its test")
+test "the dreams come last, and the tray offers one more than have been filled" {
+  tab = open_game()
+  choose_room(tab, "Dream No. 1")
+  expect heading(tab) == ["Room 14", "Dream No. 1"]
+
+  firing = dreamed(1).firing
   (first_frame, last_frame) = (firing.from / 10 + 1, firing.to / 10 - 1)
   fire(tab, after: 100ms * first_frame, hold: 100ms * (last_frame - first_frame))
   wait(12s)
   expect tab.texts(css("h3")) == ["Flawless"]
   tab.click("Rooms")
-  expect tab.is_visible("Dream No. 2") and tab.count(css(".tray button")) == 14
+  expect tab.is_visible("Dream No. 2") and tab.count(css(".tray button")) == 15
 }
