@@ -9,6 +9,7 @@
   --gold: #e2bd74;
   --bright-gold: #ffe08a;
   --brass: #8f7040;
+  --polished-brass: #f0a437;
   --light: #ff3554;
   --ash: #77809c;
   --rule: #e2bd7430;

@@ -11,6 +11,7 @@ import ./replay { Scrubber }
 import ./sound { SoundButton }
 import ./tray { RoomHeading, Tray }
 import ./verdict { Verdict }
+import ./winding_key { WindingKey }
 
 type Sheet = tray | help
 
@@ -24,6 +25,7 @@ fn show(sheet: Sheet?) {
 
 fn obey(shortcut: Shortcut) {
   match shortcut {
+    :turn(way) => game.turn_key(way)
     :start_over => game.start_over()
     :hint => loupe.toggle()
     :tray => show(:tray)
@@ -77,6 +79,7 @@ view Page() {
       if game.is_over {
         <Verdict/>
         <Scrubber/>
+        <WindingKey/>
       } else {
         <Controls/>
       }

@@ -1,4 +1,5 @@
 import test_tabs { BrowserTab, css, role, wait }
+import ./designs { designs }
 import ./player { choose_room, counts, fire, fire_button, open_game }
 
 with test_tabs
@@ -36,6 +37,20 @@ test "the watch and its button fit on the screen together" {
   (watch, button) = (tab.bounding_box(css(".board")), tab.bounding_box(fire_button))
   expect not watch.overlaps(button)
   expect max(watch.y + watch.height, button.y + button.height) <= F64(height)
+}
+
+test "the watch, the fire button and the key's buttons are in sight together" {
+  set_time_limit(120s)
+  (width, height) = each((360, 640), (844, 390), (1366, 650))
+  tab = open_game()
+  tab.resize(width, height)
+  for design in designs.filter(it => it.room.has_key()) {
+    choose_room(tab, design.title)
+    expect not tab.overflows_horizontally(css("html"))
+    for target in [css(".board"), fire_button, css(".key")] {
+      expect is_in_sight(tab, target, height)
+    }
+  }
 }
 
 test "on a phone, the verdict doesn't scroll the replay away" {

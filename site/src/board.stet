@@ -6,13 +6,14 @@ import ./levers
 import ./light { Light }
 import ./loupe
 import ./marks { marks }
-import ./pieces { Glass, Lamp, Onyx, Ruby, Works }
+import ./pieces { Glass, Lamp, Onyx, Ruby, Winder, Works }
 import ./replay
 import ./watch_case { WatchCase }
 
 pub view Board() {
   live time = replay.time
-  live collected = ledger.count(game.attempt.bits, @time.to_int_clamped()).collected
+  live collected = ledger.count(game.attempt.bits, replay.tick).collected
+  live mirrors = game.room.on_notch(replay.notch).mirrors
 
   <div
     class="board"
@@ -22,7 +23,12 @@ pub view Board() {
   >
     <WatchCase/>
     <svg class="room" viewBox="-430 -430 860 860" role="img" aria-label="The room">
-      for i, mirror in game.room.mirrors key i { <Works mirror={mirror} time={@time}/> }
+      for i, mirror in @mirrors key i { <Works mirror={mirror} time={@time}/> }
+      for i, mirror in @mirrors key i {
+        if mirror.is_brass {
+          <Winder mirror={mirror} notch={replay.notch} time={@time}/>
+        }
+      }
       for i, stone in game.room.onyxes key i { <Onyx stone={stone}/> }
       <Ruby stone={game.room.ruby} level={min(1.0, F64(@collected) / F64(game.room.capacity))}/>
       if game.is_over {
@@ -31,7 +37,7 @@ pub view Board() {
         if loupe.is_in_use { <loupe.Forecast/> }
         <Light bits={game.attempt.bits} time={@time}/>
       }
-      for i, mirror in game.room.mirrors key i { <Glass mirror={mirror} time={@time}/> }
+      for i, mirror in @mirrors key i { <Glass mirror={mirror} time={@time}/> }
       <Lamp lantern={game.room.lantern} is_lit={game.is_shining}/>
       <Marks marks={game.earlier_marks}/>
       <Marks marks={marks(game.attempt.bits, game.attempt.now)}/>

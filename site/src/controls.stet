@@ -3,6 +3,7 @@ import icons { Icon }
 import ./game
 import ./levers { HoldButton }
 import ./loupe { LoupeButton }
+import ./winding_key { WindingKey }
 
 pub view Controls() {
   <HoldButton
@@ -20,6 +21,7 @@ pub view Controls() {
       "The lantern is empty"
     }
   </HoldButton>
+  <WindingKey/>
   <div class="tools">
     <HoldButton lever={:hurry} aria-pressed={game.is_hurrying}>
       <Icon name={icons.fast_forward}/>"Hold to hurry"

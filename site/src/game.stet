@@ -1,6 +1,6 @@
 // What's being played, and the clock that drives it.
 import storage
-import ./attempt { Attempt }
+import ./attempt { Attempt, Way }
 import ./clockwork { ticks_per_second }
 import ./levers
 import ./marks { Mark, marks }
@@ -62,10 +62,12 @@ pub fn set_paused(is_paused: Bool) {
 pub fn start_over() {
   found = marks(@attempt.bits, @attempt.known_until())
   @earlier_marks += found.filter(mark => mark.state != :traveling)
-  @attempt = Attempt(@attempt.place)
+  @attempt = Attempt(@attempt.place, notch: @attempt.notch())
   @ticks_due = 0.0
   levers.release_all()
 }
+
+pub fn turn_key(way: Way) { @attempt.turn_key(way) }
 
 pub fn ticks_between(last_frame: F64, frame: F64) -> F64 {
   min(frame - last_frame, longest_frame_ms) * F64(ticks_per_second) / 1000.0

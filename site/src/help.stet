@@ -1,11 +1,14 @@
 import icons { Icon }
 import widgets/dialog
 import widgets/shortcuts { Command }
+import ./attempt { Way }
 import ./ledger { Grade }
 
-pub type Shortcut = start_over | hint | tray | help
+pub type Shortcut = turn(Way) | start_over | hint | tray | help
 
 pub const commands: List<Command<Shortcut>> = [
+  Command { id: Shortcut.turn(:clockwise), label: "Turn the key a notch clockwise", keys: "d" },
+  Command { id: Shortcut.turn(:back), label: "Turn the key a notch back", keys: "a" },
   Command { id: Shortcut.start_over, label: "Start over", keys: "s" },
   Command { id: Shortcut.hint, label: "Show or hide the hint", keys: "h" },
   Command { id: Shortcut.tray, label: "Choose a room", keys: "r" },

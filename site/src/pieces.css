@@ -6,6 +6,12 @@
 .gleam { stroke: #b4d6ff2a; stroke-width: 12; stroke-linecap: round }
 .jewel { fill: #27408f }
 
+.brass .gleam { stroke: #ffa53040; stroke-width: 18 }
+.collar { fill: #f0a03014; stroke: #b9792a; stroke-width: 3 }
+.stem { stroke: #b9792a; stroke-width: 9 }
+.bow { fill: #1d1208; stroke: var(--polished-brass); stroke-width: 4 }
+.winder text { fill: #ffd9a0; font-size: 30px; font-weight: 700; text-anchor: middle; dominant-baseline: central }
+
 .onyx { stroke: var(--brass); stroke-width: 2 }
 .claws { stroke: var(--gold); stroke-width: 5; stroke-linecap: round }
 .facet { stroke: #ff9db040; stroke-width: 0.7; stroke-linejoin: round }

@@ -1,6 +1,6 @@
 // The things that stand in a room.
-import ./clockwork { Mirror, Motion }
-import ./geometry { Circle }
+import ./clockwork { Mirror, Motion, Notch }
+import ./geometry { Circle, direction }
 import ./room { Lantern }
 import ./shapes { facets, gear, placement, rays, spiral }
 
@@ -38,16 +38,37 @@ view Wheel(motion: Motion, radius: F64) {
   }
 }
 
+// The key in a brass mirror's works. It stands square to the glass, so that the glass never crosses
+// the number on its bow.
+pub view Winder(mirror: Mirror, notch: Notch, time: F64) {
+  live bow = direction(mirror.angle_at(time) - 90.0) * (mirror.reach - 26.0)
+
+  <g class="winder" transform={placement(mirror.pivot)}>
+    <circle class="collar" r={mirror.reach}/>
+    <path class="stem" d="M0 0L{shapes.point(@bow)}"/>
+    <g transform={placement(@bow)}>
+      <circle class="bow" r="22"/>
+      <text>"{notch}"</text>
+    </g>
+  </g>
+}
+
 pub view Glass(mirror: Mirror, time: F64) {
-  <g class="mirror" transform={placement(mirror.pivot, degrees: mirror.angle_at(time))}>
+  live thickness = if mirror.is_brass { 8.0 } else { 5.0 }
+
+  <g
+    class="mirror"
+    class.brass={mirror.is_brass}
+    transform={placement(mirror.pivot, degrees: mirror.angle_at(time))}
+  >
     <path class="gleam" d="M{-mirror.reach} 0H{mirror.reach}"/>
     <rect
       x={-mirror.reach}
-      y="-2.5"
+      y={-@thickness / 2.0}
       width={2.0 * mirror.reach}
-      height="5"
+      height={@thickness}
       rx="2.5"
-      fill="url(#silver)"
+      fill={if mirror.is_brass { "url(#brass)" } else { "url(#silver)" }}
     />
     <circle r="5.5" fill="url(#gilt)"/>
     <circle class="jewel" r="2.5"/>

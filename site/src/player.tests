@@ -42,3 +42,39 @@ pub fn load_old_save(tab: BrowserTab, wastes: [Int]) {
   tab.store(:local, "progress", "\{\"records\":[{records.join(",")}]}")
   tab.reload()
 }
+
+// A visit to The Winding Key in which each frame is one tick, so that the steps below are exact.
+pub type Visit { pub readonly tab: BrowserTab, now: Int = 0 }
+
+pub fn visit_winding_key() -> Visit {
+  tab = open_game()
+  tab.set_frame_rate(100)
+  choose_room(tab, "The Winding Key")
+  Visit { tab }
+}
+
+pub fn Visit.wait_until(edit self, tick: Int) {
+  wait(10ms * (tick - @now))
+  @now = tick
+}
+
+// Fires at both of these ticks, and all those between.
+pub fn Visit.fire(edit self, first: Int, last: Int) {
+  @wait_until(first - 1)
+  @tab.key_down("space")
+  @wait_until(last)
+  @tab.key_up("space")
+}
+
+pub fn turn(tab: BrowserTab, notches: Int) {
+  for _ in 0..notches.abs() {
+    tab.press(if notches > 0 { "d" } else { "a" })
+  }
+}
+
+// The notch that the brass mirror shows, which the row of notches has to agree with.
+pub fn shown_notch(tab: BrowserTab) -> Int {
+  on_mirror = tab.texts(css(".winder text"))
+  expect tab.texts(css(`.key [aria-current="true"]`)) == on_mirror
+  on_mirror.first()?.to_int() else panic("the mirror shows no notch")
+}

@@ -12,6 +12,10 @@ var is_paused = false
 
 // The instant that the picture shows.
 pub live time = if game.is_over { @position else game.time } else { game.time }
+pub live tick = @time.to_int_clamped()
+
+// Where the key was at that instant.
+pub live notch = game.attempt.notch_at(@tick)
 
 // A replay begins at its end, so that the player first sees the ruby as they left it.
 task rewind {
@@ -50,7 +54,6 @@ pub view Highlights() {
 }
 
 pub view Scrubber() {
-  live tick = @time.to_int_clamped()
   live seconds = F64(@tick - @cut.from) / F64(ticks_per_second)
 
   <div class="scrubber">

@@ -44,6 +44,12 @@ view Metals() {
       <stop offset="0.6" stop-color="#b2c9ec"/>
       <stop offset="1" stop-color="#f2f8ff"/>
     </linearGradient>
+    <linearGradient id="brass">
+      <stop stop-color="#d9861c"/>
+      <stop offset="0.3" stop-color="#ffd27a"/>
+      <stop offset="0.6" stop-color="#e8962a"/>
+      <stop offset="1" stop-color="#ffc45c"/>
+    </linearGradient>
     <radialGradient id="velvet" fx="0.4" fy="0.35">
       <stop stop-color="#1c1b3d"/>
       <stop offset="0.8" stop-color="#100e24"/>

@@ -1,0 +1,39 @@
+.key { display: grid; grid-template-columns: 2.75rem minmax(0, 1fr) 2.75rem; align-items: center; gap: 0.15rem 0.3rem }
+
+button {
+  flex-direction: column;
+  gap: 0;
+  height: 2.75rem;
+  padding: 0;
+  border-color: var(--polished-brass);
+  color: #ffd9a0;
+  background: #f0a43724;
+  font-size: 0.75rem;
+  line-height: 1;
+  touch-action: manipulation;
+}
+
+button[aria-disabled="true"] { border-color: var(--rule); color: var(--faded); background: none; opacity: 0.5 }
+
+ol { display: flex; gap: 2px; margin: 0; padding: 0; list-style: none }
+
+li {
+  flex: 1;
+  min-width: 0;
+  margin: 0;
+  border-radius: 0.3rem;
+  color: var(--faded);
+  box-shadow: inset 0 0 0 1px var(--rule);
+  font-size: 0.8rem;
+  line-height: 1.8rem;
+  text-align: center;
+}
+
+li[aria-current="true"] { outline: 2px solid var(--ivory); color: var(--ivory); font-weight: 700 }
+
+p { grid-column: 1 / -1; margin: 0; color: var(--faded); font-size: 0.85rem; line-height: 1.2; text-align: center }
+
+/* Where there's little room, the key stays with the fire button, in sight of the watch. */
+@media (orientation: portrait), (max-height: 620px) {
+  .key { order: -1 }
+}

@@ -1,0 +1,43 @@
+// The key's two buttons, and the row of notches between them. Other rooms draw nothing here.
+import icons { Icon }
+import ./attempt { Lock, Way }
+import ./clockwork { notch_count }
+import ./game
+import ./replay
+
+live lock = game.attempt.lock()
+
+table reason(lock: Lock) -> Str {
+  :light_traveling => "The key is locked while light is traveling."
+  :lantern_empty   => "The key is locked, since the lantern is empty."
+  :ruby_full       => "The key is locked, since the ruby is full."
+}
+
+pub view WindingKey() {
+  if not game.room.has_key() { return }
+  <section class="key" aria-label="The winding key">
+    <TurnButton way={:back} aria-label="Turn the key back"><Icon name={icons.undo}/>"A"</TurnButton>
+    <ol aria-label="Notches">
+      for notch in 0..notch_count {
+        <li aria-current={notch == replay.notch}>"{notch}"</li>
+      }
+    </ol>
+    <TurnButton way={:clockwise} aria-label="Turn the key clockwise">
+      <Icon name={icons.redo}/>"D"
+    </TurnButton>
+    <p aria-live="polite">
+      if @lock is some(lock) {
+        {reason(lock)}
+      } else {
+        "The key is on notch {replay.notch}, and free to turn."
+      }
+    </p>
+  </section>
+}
+
+// A button that was really disabled would lose the focus each time that light was fired.
+view TurnButton(way: Way, children: view(), ...button) {
+  <button type="button" aria-disabled={@lock is not none} on.click={game.turn_key(way)} ...>
+    children()
+  </button>
+}
