@@ -5,7 +5,6 @@ import ./ledger
 import ./levers
 import ./light { Light }
 import ./loupe
-import ./marks { marks }
 import ./pieces { Glass, Lamp, Onyx, Ruby, Winder, Works }
 import ./replay
 import ./watch_case { WatchCase }
@@ -39,8 +38,8 @@ pub view Board() {
       }
       for i, mirror in @mirrors key i { <Glass mirror={mirror} time={@time}/> }
       <Lamp lantern={game.room.lantern} is_lit={game.is_shining}/>
-      <Marks marks={game.earlier_marks}/>
-      <Marks marks={marks(game.attempt.bits, game.attempt.now)}/>
+      <Marks marks={game.earlier_marks} notch={replay.notch}/>
+      <Marks marks={replay.rim} notch={replay.notch}/>
       <Hand time={@time}/>
     </svg>
   </div>

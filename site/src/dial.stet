@@ -1,5 +1,5 @@
 // The rim of the watch, where the hand goes round and each firing leaves its mark.
-import ./clockwork { ticks_per_round }
+import ./clockwork { Notch, ticks_per_round }
 import ./geometry { direction }
 import ./marks { Mark }
 import ./shapes { placement, point }
@@ -15,8 +15,9 @@ pub fn arc(from: Int, to: Int, radius: F64) -> Text {
   "M{point(start)}A{radius} {radius} 0 0 1 {point(end)}"
 }
 
-pub view Marks(marks: [Mark]) {
+pub view Marks(marks: [Mark], notch: Notch) {
   for i, mark in marks key i {
+    if mark.notch != notch { continue }
     <path class="mark mark-{mark.state.name}" d={arc(mark.from, mark.to, track_radius)}/>
   }
 }

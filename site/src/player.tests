@@ -78,3 +78,15 @@ pub fn shown_notch(tab: BrowserTab) -> Int {
   expect tab.texts(css(`.key [aria-current="true"]`)) == on_mirror
   on_mirror.first()?.to_int() else panic("the mirror shows no notch")
 }
+
+// The arcs of the rim's marks that are in this state.
+pub fn rim(tab: BrowserTab, state: Str) -> List<Text> {
+  List
+    .filled_by(tab.count(css(".room > *")), i => ".room > .mark-{state}:nth-child({i + 1})")
+    .filter_map(selector => if tab.count(css(selector)) == 1 { attribute(tab, selector, "d") } else { none })
+}
+
+// The notches that show as tried with no gold, and those that show as gold.
+pub fn standings(tab: BrowserTab) -> (List<Text>, List<Text>) {
+  (tab.texts(css(".notch-tried")), tab.texts(css(".notch-gold")))
+}

@@ -3,6 +3,7 @@ import icons { Icon }
 import ./clockwork { ticks_per_second }
 import ./game
 import ./light { Light }
+import ./marks { marks }
 import ./reel { Reel, thinned, traced }
 import ./shapes { line }
 
@@ -16,6 +17,9 @@ pub live tick = @time.to_int_clamped()
 
 // Where the key was at that instant.
 pub live notch = game.attempt.notch_at(@tick)
+
+// This attempt's marks, on every notch. Only in a room with a key do they go back with the replay.
+pub live rim = marks(game.attempt.bits, if game.room.has_key() { @tick } else { game.attempt.now })
 
 // A replay begins at its end, so that the player first sees the ruby as they left it.
 task rewind {

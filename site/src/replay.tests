@@ -1,5 +1,9 @@
 import test_tabs { BrowserTab, becomes_true, css, wait }
-import ./player { attribute, choose_room, counts, fire, load_old_save, open_game }
+import ./dial { arc }
+import ./player {
+  attribute, choose_room, counts, fire, load_old_save, open_game, rim, shown_notch, standings, turn,
+  visit_winding_key,
+}
 import ./samples { dreamed }
 import ./thread
 
@@ -85,4 +89,57 @@ test "a paused replay leaves nothing behind for the next attempt" {
   wait(4s)
   expect tab.is_visible("Pause the replay") and tab.count(css(".ruby.full")) == 1
   expect counts(tab) == [80, 0, 0, 320]
+}
+
+test "without a key, the rim keeps the finished attempt's marks throughout the replay" {
+  tab = finished_game()
+  tab.type("Replay", "220")
+  expect rim(tab, "lost") == [arc(251, 297, 374.0)]
+    and rim(tab, "collected") == [arc(297, 381, 374.0)]
+}
+
+// The number that a text such as "translate(0 10) rotate(90)" ends with.
+fn degrees(transform: Str) -> F64? { transform.cut_last('(').1?.strip_suffix(")")?.to_float() }
+
+test "case 4: the replay shows the brass mirror, its notch and the rim as they were" {
+  var visit = visit_winding_key()
+  tab = visit.tab
+  turn(tab, 3)
+  visit.fire(100, 139)
+  visit.wait_until(600)
+  turn(tab, 1)
+  visit.fire(800, 839)
+  visit.wait_until(1220)
+
+  // Both ribbons' threads end on the ruby. Every third one is drawn.
+  drawing = attribute(tab, ".threads", "d")
+  threads = drawing.split('M').list()
+  expect threads[1..].size == 2 * 14
+  for thread in threads[1..] {
+    (x, y) = (thread.cut_last('L').1 else "").cut(' ')
+    from_ruby = ((x.to_float() else 0.0) - 90.0).hypot((y?.to_float() else 0.0) + 240.0)
+    expect from_ruby.is_near(36.0, 0.1)
+  }
+
+  tab.type("Replay", "1028")
+  expect degrees(attribute(tab, ".brass", "transform"))?.round_to(1) == 140.6
+  expect shown_notch(tab) == 4 and standings(tab) == (["4"], ["3"])
+  expect rim(tab, "traveling") == [arc(800, 840, 374.0)] and tab.count(css(".mark")) == 1
+
+  // The first ribbon's threads stay where they were, though the mirror has been turned.
+  expect attribute(tab, ".threads", "d").starts_with(threads[..15].join("M"))
+
+  tab.type("Replay", "600")
+  expect shown_notch(tab) == 4 and tab.count(css(".mark")) == 0
+  tab.type("Replay", "599")
+  expect shown_notch(tab) == 3 and rim(tab, "collected") == [arc(100, 140, 374.0)]
+
+  tab.type("Replay", "330")
+  expect degrees(attribute(tab, ".brass", "transform"))?.round_to(1) == 146.9
+  expect shown_notch(tab) == 3 and standings(tab) == (["3"], [])
+  expect rim(tab, "traveling") == [arc(100, 140, 374.0)] and tab.count(css(".mark")) == 1
+
+  // The next attempt starts where the key was left, and not where the replay was.
+  tab.click("Try again")
+  expect shown_notch(tab) == 4 and standings(tab) == ([], ["3", "4"])
 }

@@ -15,7 +15,9 @@ pub view Verdict() {
       <h3>"Out of light"</h3>
     }
     <p>
-      if game.tally.collected == 0 {
+      if game.tally.collected == 0 and game.room.has_key() {
+        "None of it reached the ruby. Try another notch, or another part of the rim."
+      } else if game.tally.collected == 0 {
         "None of it reached the ruby. Try a part of the rim that isn't gray."
       } else if @is_full and @earned == :flawless {
         "The ruby is full, and the jeweler smiles in her sleep."

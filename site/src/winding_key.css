@@ -29,7 +29,9 @@ li {
   text-align: center;
 }
 
-li[aria-current="true"] { outline: 2px solid var(--ivory); color: var(--ivory); font-weight: 700 }
+.notch-tried { color: white; background: #59607a }
+.notch-gold { color: var(--night); background: var(--bright-gold) }
+li[aria-current="true"] { outline: 2px solid var(--ivory); outline-offset: 1px; font-weight: 700; z-index: 1 }
 
 p { grid-column: 1 / -1; margin: 0; color: var(--faded); font-size: 0.85rem; line-height: 1.2; text-align: center }
 

@@ -3,9 +3,11 @@ import icons { Icon }
 import ./attempt { Lock, Way }
 import ./clockwork { notch_count }
 import ./game
+import ./marks { standing }
 import ./replay
 
 live lock = game.attempt.lock()
+live every_mark = game.earlier_marks + replay.rim
 
 table reason(lock: Lock) -> Str {
   :light_traveling => "The key is locked while light is traveling."
@@ -19,7 +21,14 @@ pub view WindingKey() {
     <TurnButton way={:back} aria-label="Turn the key back"><Icon name={icons.undo}/>"A"</TurnButton>
     <ol aria-label="Notches">
       for notch in 0..notch_count {
-        <li aria-current={notch == replay.notch}>"{notch}"</li>
+        found = standing(@every_mark, notch).name
+        <li
+          class="notch-{found}"
+          aria-label="Notch {notch}, {found}"
+          aria-current={notch == replay.notch}
+        >
+          "{notch}"
+        </li>
       }
     </ol>
     <TurnButton way={:clockwise} aria-label="Turn the key clockwise">

@@ -1,6 +1,8 @@
 import test_tabs { BrowserTab, css, wait }
+import ./dial { arc }
 import ./player {
-  attribute, choose_room, counts, fire, open_game, shown_notch, turn, visit_winding_key,
+  attribute, choose_room, counts, fire, open_game, rim, shown_notch, standings, turn,
+  visit_winding_key,
 }
 
 with test_tabs
@@ -97,4 +99,40 @@ test "a key that's held down through the lock doesn't turn when the lock opens" 
   wait(6s)
   tab.key_repeat("d")
   expect shown_notch(tab) == 0 and shown_lock(tab) is none
+}
+
+test "case 5: each notch keeps its own marks, and starting over keeps them all" {
+  var visit = visit_winding_key()
+  tab = visit.tab
+  turn(tab, 4)
+  visit.fire(100, 149)
+  visit.wait_until(623)
+  expect counts(tab) == [0, 50, 0, 350]
+  turn(tab, -1)
+  expect tab.count(css(".mark")) == 0
+  visit.fire(1300, 1379)
+  visit.wait_until(1800)
+  expect counts(tab) == [80, 50, 0, 270] and tab.texts(css("h3")) == ["Cloudy"]
+  expect tab.texts(css(".goal span"))[1] == "Waste 39%"
+
+  tab.press("s")
+  expect shown_notch(tab) == 3
+  expect rim(tab, "collected") == [arc(100, 180, 374.0)] and rim(tab, "lost") == []
+  turn(tab, 1)
+  expect rim(tab, "collected") == [] and rim(tab, "lost") == [arc(100, 150, 374.0)]
+  turn(tab, 1)
+  expect shown_notch(tab) == 5 and tab.count(css(".mark")) == 0
+  expect standings(tab) == (["4"], ["3"])
+}
+
+test "a notch shows as tried once light is fired, but as gold only when some has arrived" {
+  tab = open_game()
+  choose_room(tab, "The Winding Key")
+  turn(tab, 3)
+  expect standings(tab) == ([], [])
+  fire(tab, after: 2700ms, hold: 500ms)
+  expect standings(tab) == (["3"], [])
+  wait(6s)
+  expect standings(tab) == ([], ["3"]) and rim(tab, "lost") == [arc(292, 321, 374.0)]
+  expect tab.name_of(css(".notch-gold")) == "Notch 3, gold"
 }
