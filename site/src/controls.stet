@@ -32,8 +32,12 @@ pub view Controls() {
   <p class="tip">
     if not game.can_fire {
       "The last of the light is still on its way. Hold → to hurry it."
+    } else if loupe.is_in_use and not loupe.is_on_tested_notch {
+      "Turn the key to notch {loupe.tested_notch}, and a gold band will show when to fire. The dots show where light would go if it left now."
     } else if loupe.is_in_use {
       "Hold the button or Space while the white hand crosses the gold. The dots show where light would go if it left now."
+    } else if game.room.has_key() {
+      "Set the brass mirror with A and D before you fire. Each notch has its own marks, and turns gold once it has worked."
     } else {
       "Try a long ribbon. The rim turns gold at the times that worked, and stays marked when you start over."
     }

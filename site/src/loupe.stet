@@ -1,5 +1,5 @@
 // The jeweler's loupe is a hint. It shows the path that light would take if it were fired now, each
-// mirror as that light would find it, and the room's tested firing.
+// mirror as that light would find it, and the room's tested firing and notch.
 import icons { Icon }
 import ./dial { arc }
 import ./game
@@ -12,6 +12,9 @@ var choice: Bool? = none
 // Unless the player has chosen, it's used only in the first room, where it explains the game.
 pub live is_in_use = @choice else (game.number == 1)
 
+pub live tested_notch = game.attempt.place.notch
+pub live is_on_tested_notch = game.attempt.notch() == @tested_notch
+
 pub fn toggle() { @choice = not @is_in_use }
 
 pub view LoupeButton() {
@@ -19,16 +22,19 @@ pub view LoupeButton() {
 }
 
 pub view Forecast() {
-  live thread = follow(game.room, game.attempt.now + 1)
+  live room = game.room.on_notch(game.attempt.notch())
+  live thread = follow(@room, game.attempt.now + 1)
   live firing = game.attempt.place.firing
 
-  <path class="window" d={arc(@firing.from, @firing.to, 392.0)}/>
+  if @is_on_tested_notch {
+    <path class="window" d={arc(@firing.from, @firing.to, 392.0)}/>
+  }
   if game.can_fire {
     <g class="forecast" class.good={@thread.ending == :ruby}>
       <path class="course" d={line(traced(@thread, @thread.ends_at))}/>
       for i, leg in @thread.legs key i {
         index = leg.mirror else continue
-        mirror = game.room.mirrors[index]
+        mirror = @room.mirrors[index]
         <rect
           class="phantom"
           x={-mirror.reach}

@@ -1,5 +1,5 @@
 import test_tabs { becomes_true, css, wait }
-import ./player { attribute, choose_room, counts, open_game }
+import ./player { attribute, choose_room, counts, fire, open_game, shown_notch, standings, turn }
 
 with test_tabs
 
@@ -33,4 +33,51 @@ test "after the first room, the hint has to be asked for" {
   // Space fires, and doesn't press the button that was last clicked.
   tab.press("space")
   expect tab.attribute("Hint", "aria-pressed") == "true"
+}
+
+test "case 6: the hint names the tested notch, and has a gold band only there" {
+  tab = open_game()
+  choose_room(tab, "The Winding Key")
+  expect not tab.has_text(css(".panel"), "notch 4")
+  tab.press("h")
+  for notch in 0..12 {
+    expect tab.is_visible("The key is on notch {notch}. The jeweler tested notch 4.")
+    expect tab.has_text(css(".tip"), "Turn the key to notch 4") == (notch != 4)
+    expect tab.count(css(".window")) == (if notch == 4 { 1 } else { 0 })
+    turn(tab, 1)
+  }
+
+  turn(tab, 4)
+  expect attribute(tab, ".window", "d") == arc(420, 550, 392.0)
+  fire(tab, after: 0s, hold: 100ms)
+  wait(6s)
+  expect standings(tab) == (["4"], [])
+
+  choose_room(tab, "The First Mirror")
+  angle = attribute(tab, ".mirror", "transform")
+  for key in ["a", "d", "d"] {
+    tab.press(key)
+    expect attribute(tab, ".mirror", "transform") == angle and tab.count(css(".window")) == 1
+  }
+
+  expect tab.count(css(".key, .winder, .brass")) == 0
+  choose_room(tab, "The Winding Key")
+  expect shown_notch(tab) == 0 and standings(tab) == ([], [])
+}
+
+test "the hint's dots and its mirror follow the present notch" {
+  tab = open_game()
+  choose_room(tab, "The Winding Key")
+  tab.press("h")
+  wait(1s)
+  for notch in 0..12 {
+    expect tab.count(css(".forecast.good")) == (if notch == 3 { 1 } else { 0 })
+
+    // Light that leaves now arrives at about 325, when the pendulum has swung by 11.9°.
+    if notch == 3 {
+      expect attribute(tab, ".phantom", "transform").contains("rotate(146.8")
+    }
+
+    turn(tab, 1)
+  }
 }

@@ -3,6 +3,7 @@ import icons { Icon }
 import ./attempt { Lock, Way }
 import ./clockwork { notch_count }
 import ./game
+import ./loupe
 import ./marks { standing }
 import ./replay
 
@@ -37,6 +38,8 @@ pub view WindingKey() {
     <p aria-live="polite">
       if @lock is some(lock) {
         {reason(lock)}
+      } else if loupe.is_in_use {
+        "The key is on notch {replay.notch}. The jeweler tested notch {loupe.tested_notch}."
       } else {
         "The key is on notch {replay.notch}, and free to turn."
       }
