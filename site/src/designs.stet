@@ -208,4 +208,88 @@ pub const designs: List<Design> = [
     firing: Firing { from: 420, to: 550 },
     notch: 4,
   },
+  Design {
+    title: "The Periscope",
+    advice: "The onyx stands between the brass and the ruby. Aim for the other mirror.",
+    room: Room {
+      lantern: Lantern { bearing: 295.0, aim: 139.0 },
+      mirrors: [
+        brass(-37.0, -130.0, reach: 72.0, angle: 131.0, motion: :pendulum(8.0, 1)),
+        mirror(212.0, 141.0, reach: 72.0, angle: 104.0, motion: :pendulum(14.0, 1)),
+      ],
+      onyxes: [circle(-13.0, 22.0, radius: 34.0)],
+      ruby: circle(23.0, 257.0, radius: 38.0),
+      capacity: 80,
+    },
+    firing: Firing { from: 190, to: 313 },
+    notch: 9,
+  },
+  Design {
+    title: "Second Hand",
+    advice: "The brass can only pass on what the ratchet hands it. Wait for the right rest.",
+    room: Room {
+      lantern: Lantern { bearing: 35.0, aim: 221.0 },
+      mirrors: [
+        mirror(-90.0, -137.0, reach: 70.0, angle: 23.0, motion: :ratchet(6)),
+        brass(-224.0, 68.0, reach: 70.0, angle: 5.0, motion: :pendulum(8.0, 2)),
+      ],
+      onyxes: [circle(-43.0, 86.0, radius: 42.0)],
+      ruby: circle(-14.0, 222.0, radius: 36.0),
+      capacity: 75,
+    },
+    firing: Firing { from: 701, to: 815 },
+    notch: 5,
+  },
+  Design {
+    title: "The Long Way Round",
+    advice: "There are two mirrors to aim at, and only one of them leads anywhere.",
+    room: Room {
+      lantern: Lantern { bearing: 205.0, aim: 53.0 },
+      mirrors: [
+        brass(-120.0, 88.0, reach: 68.0, angle: 83.0, motion: :pendulum(6.0, 2)),
+        mirror(233.0, -118.0, reach: 68.0, angle: 81.0, motion: :wheel(1)),
+        mirror(67.0, 239.0, reach: 68.0, angle: 5.0, motion: :pendulum(18.0, 2)),
+      ],
+      onyxes: [circle(-53.0, -86.0, radius: 42.0)],
+      ruby: circle(-2.0, -216.0, radius: 34.0),
+      capacity: 60,
+    },
+    firing: Firing { from: 433, to: 525 },
+    notch: 7,
+  },
+  Design {
+    title: "The Go-Between",
+    advice: "Work forward from the lantern and back from the ruby. The brass joins the two.",
+    room: Room {
+      lantern: Lantern { bearing: 355.0, aim: 158.0 },
+      mirrors: [
+        mirror(-164.0, 156.0, reach: 66.0, angle: 108.0, motion: :wheel(-1)),
+        brass(40.0, 215.0, reach: 66.0, angle: 104.0, motion: :pendulum(10.0, 2)),
+        mirror(139.0, -150.0, reach: 66.0, angle: 169.0, motion: :ratchet(8)),
+      ],
+      onyxes: [circle(-24.0, 48.0, radius: 38.0), circle(-132.0, -59.0, radius: 26.0)],
+      ruby: circle(-112.0, -184.0, radius: 32.0),
+      capacity: 55,
+    },
+    firing: Firing { from: 948, to: 1029 },
+    notch: 3,
+  },
+  Design {
+    title: "The Master Key",
+    advice: "Four mirrors, and a single notch. Two of them come before the brass.",
+    room: Room {
+      lantern: Lantern { bearing: 350.0, aim: 190.0 },
+      mirrors: [
+        mirror(-196.0, -147.0, reach: 62.0, angle: 158.0, motion: :wheel(1)),
+        mirror(-53.0, 115.0, reach: 62.0, angle: 131.0, motion: :pendulum(16.0, 2)),
+        brass(-238.0, 54.0, reach: 62.0, angle: 132.0, motion: :pendulum(8.0, 1)),
+        mirror(81.0, -262.0, reach: 62.0, angle: 79.0, motion: :ratchet(-6)),
+      ],
+      onyxes: [circle(216.0, 126.0, radius: 36.0), circle(76.0, 87.0, radius: 31.0)],
+      ruby: circle(139.0, 150.0, radius: 30.0),
+      capacity: 52,
+    },
+    firing: Firing { from: 587, to: 661 },
+    notch: 8,
+  },
 ]

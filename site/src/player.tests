@@ -83,7 +83,11 @@ pub fn shown_notch(tab: BrowserTab) -> Int {
 pub fn rim(tab: BrowserTab, state: Str) -> List<Text> {
   List
     .filled_by(tab.count(css(".room > *")), i => ".room > .mark-{state}:nth-child({i + 1})")
-    .filter_map(selector => if tab.count(css(selector)) == 1 { attribute(tab, selector, "d") } else { none })
+    .filter_map(selector => if tab.count(css(selector)) == 1 {
+      attribute(tab, selector, "d")
+    } else {
+      none
+    })
 }
 
 // The notches that show as tried with no gold, and those that show as gold.

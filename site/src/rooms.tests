@@ -8,7 +8,7 @@ test "each room's tested firing, when it's played, fills the ruby with no waste"
   place = opened(each(1..=designed_count + 12))
   var attempt = Attempt(place)
   for _ in 0..place.notch { attempt.turn_key(:clockwise) }
-  play_on(edit attempt, [place.firing], 2000)
+  play_on(edit attempt, [place.firing], place.firing.to + 2000)
   expect attempt.is_over() and attempt.is_ruby_full() and attempt.tally().lost == 0
 }
 
@@ -58,6 +58,9 @@ test "the light does what each room's advice says" {
   expect routes(9) == [[0, 1, 0]]
   expect routes(10) == [[0, 1, 2]]
   expect routes(12) == [[0, 1, 2, 3, 4]]
+  expect routes(14) == [[0, 1]] and routes(15) == [[0, 1]]
+  expect routes(16) == [[0, 1, 2]] and routes(17) == [[0, 1, 2]]
+  expect routes(18) == [[0, 1, 2, 3]]
 }
 
 expect open(0) is none
@@ -108,4 +111,41 @@ test "case 1: in The Winding Key, only notches 3 and 4 reach the ruby" {
     4 => expect found == [(407, 562), (782, 932)]
     else => expect found == []
   }
+}
+
+test "rooms 13 to 18 have one brass mirror each, and no other room has any" {
+  number = each(1..=30)
+  expect opened(number).room.mirrors.count(it => it.is_brass)
+    == (if 13 <= number <= 18 { 1 } else { 0 })
+}
+
+// For each notch, how many of a round's firing ticks reach the ruby.
+fn chances(number: Int) -> List<Int> {
+  settings(opened(number).room).map(room => windows(room).sum(((first, last)) => last + 1 - first))
+}
+
+test "no light reaches a ruby on notch 0, and at most four notches let any reach it" {
+  set_time_limit(120s)
+  number = each(13..=18)
+  by_notch = chances(number)
+  working = by_notch.count(ticks => ticks > 0)
+  expect by_notch[0] == 0 and 1 <= working <= (if number == 18 { 1 } else { 4 })
+}
+
+test "each room with a key has fewer chances than the last, less slack, and no fewer mirrors" {
+  set_time_limit(120s)
+  number = each(14..=18)
+  (last, place) = (opened(number - 1), opened(number))
+  expect chances(number).sum() < chances(number - 1).sum()
+  slack = [last, place].map(it => it.firing.to - it.firing.from - it.room.capacity)
+  expect slack[1] < slack[0]
+  expect place.room.mirrors.size >= max(2, last.room.mirrors.size)
+}
+
+test "the five later rooms start in every quarter, and three meet silver before brass" {
+  later = [14, 15, 16, 17, 18]
+  expect later.map(number => opened(number).firing.from / 300) == [0, 2, 1, 3, 1]
+  expect later.filter(
+    number => routes(number).all(it => not opened(number).room.mirrors[it[0]].is_brass)
+  ) == [15, 17, 18]
 }

@@ -1,5 +1,5 @@
 import test_tabs { BrowserTab, css, wait }
-import ./player { attribute, choose_room, counts, fire, open_game }
+import ./player { attribute, choose_room, counts, fire, load_old_save, open_game, turn }
 import ./samples { dreamed }
 
 with test_tabs
@@ -114,10 +114,14 @@ test "the rooms with a key follow Grand Complication" {
   expect heading(tab) == ["Room 13", "The Winding Key"]
 }
 
-test "the dreams come last, and the tray offers one more than have been filled" {
+test "the dreams follow the last room, and the tray offers one more than have been filled" {
   tab = open_game()
-  choose_room(tab, "Dream No. 1")
-  expect heading(tab) == ["Room 14", "Dream No. 1"]
+  choose_room(tab, "The Master Key")
+  turn(tab, 8)
+  fire(tab, after: 5900ms, hold: 700ms)
+  wait(15s)
+  tab.click("Next room")
+  expect heading(tab) == ["Room 19", "Dream No. 1"]
 
   firing = dreamed(1).firing
   (first_frame, last_frame) = (firing.from / 10 + 1, firing.to / 10 - 1)
@@ -125,5 +129,40 @@ test "the dreams come last, and the tray offers one more than have been filled" 
   wait(12s)
   expect tab.texts(css("h3")) == ["Flawless"]
   tab.click("Rooms")
-  expect tab.is_visible("Dream No. 2") and tab.count(css(".tray button")) == 15
+  expect tab.is_visible("Dream No. 2") and tab.count(css(".tray button")) == 20
+}
+
+test "case 7: an old save opens on The Winding Key, and its dreams keep their bests" {
+  tab = open_game()
+  load_old_save(tab, List.filled(12, 9) + [20, 3])
+  expect heading(tab) == ["Room 13", "The Winding Key"]
+  tab.click("Rooms")
+  titles = tab.texts(css(".tray button > span:not(.gems)"))
+  tab.click("Close")
+  expect titles[11..] == [
+    "Grand Complication", "The Winding Key", "The Periscope", "Second Hand", "The Long Way Round",
+    "The Go-Between", "The Master Key", "Dream No. 1", "Dream No. 2", "Dream No. 3",
+  ]
+  expect bests(tab, titles)
+    == List.filled(12, some(9)) + List.filled(6, none) + [some(20), some(3), none]
+
+  choose_room(tab, "The Winding Key")
+  turn(tab, 4)
+  fire(tab, after: 4400ms, hold: 800ms)
+  wait(5s)
+  tab.reload()
+  expect heading(tab) == ["Room 14", "The Periscope"]
+  expect bests(tab, ["The Winding Key", "Dream No. 1", "Dream No. 2"])
+    == [some(0), some(20), some(3)]
+}
+
+// Visits each room, and reads its best from the heading.
+fn bests(tab: BrowserTab, titles: [Text]) -> List<Int?> {
+  var found = List<Int?>()
+  for title in titles {
+    choose_room(tab, title)
+    found.push(heading(tab)[0].cut_text("wasted ").1?.strip_suffix("%")?.to_int())
+  }
+
+  found
 }
