@@ -241,7 +241,7 @@ pub const designs: List<Design> = [
     notch: 5,
   },
   Design {
-    title: "The Long Way Round",
+    title: "The Detour",
     advice: "There are two mirrors to aim at, and only one of them leads anywhere.",
     room: Room {
       lantern: Lantern { bearing: 205.0, aim: 53.0 },

@@ -7,7 +7,7 @@ hgroup h2 { margin: 0; font-size: 1.5rem; font-weight: 400 }
 .tray { display: grid; grid-template-columns: repeat(auto-fill, minmax(8.5rem, 1fr)); gap: 0.5rem }
 .tray button { display: flex; flex-direction: column; gap: 0.25rem; height: auto; padding: 0.7rem 0.2rem; border-radius: 0.8rem }
 .tray [aria-current="true"] { border-color: var(--gold); background: #e2bd7418 }
-.plan { display: grid; place-items: center; width: 5.5rem; height: 5.5rem }
+.plan { display: grid; place-items: center; width: 6.5rem; height: 6.5rem }
 .moon { width: 3rem; height: 3rem; color: var(--gold); stroke-width: 1 }
 
 @media (orientation: portrait), (max-width: 600px) {

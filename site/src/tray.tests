@@ -140,7 +140,7 @@ test "case 7: an old save opens on The Winding Key, and its dreams keep their be
   titles = tab.texts(css(".tray button > span:not(.gems)"))
   tab.click("Close")
   expect titles[11..] == [
-    "Grand Complication", "The Winding Key", "The Periscope", "Second Hand", "The Long Way Round",
+    "Grand Complication", "The Winding Key", "The Periscope", "Second Hand", "The Detour",
     "The Go-Between", "The Master Key", "Dream No. 1", "Dream No. 2", "Dream No. 3",
   ]
   expect bests(tab, titles)
