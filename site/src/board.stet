@@ -33,7 +33,10 @@ pub view Board() {
       if game.is_over {
         <replay.Highlights/>
       } else {
-        if loupe.is_in_use { <loupe.Forecast/> }
+        if loupe.is_in_use {
+          <loupe.Band/>
+          <loupe.Forecast/>
+        }
         <Light bits={game.attempt.bits} time={@time}/>
       }
       for i, mirror in @mirrors key i { <Glass mirror={mirror} time={@time}/> }

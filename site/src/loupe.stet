@@ -1,11 +1,12 @@
 // The jeweler's loupe is a hint. It shows the path that light would take if it were fired now, each
 // mirror as that light would find it, and the room's tested firing and notch.
 import icons { Icon }
-import ./dial { arc }
+import ./dial { arc, slice }
 import ./game
 import ./reel { traced }
 import ./shapes { line, placement }
 import ./thread { follow }
+import ./watch_case { Numerals }
 
 var choice: Bool? = none
 
@@ -21,14 +22,22 @@ pub view LoupeButton() {
   <button aria-pressed={@is_in_use} on.click={toggle()}><Icon name={icons.search}/>"Hint"</button>
 }
 
-pub view Forecast() {
-  live room = game.room.on_notch(game.attempt.notch())
-  live thread = follow(@room, game.attempt.now + 1)
+// Gold numerals would be lost on the gold band, so what it covers of them is drawn again in dark
+// ink.
+pub view Band() {
   live firing = game.attempt.place.firing
 
   if @is_on_tested_notch {
     <path class="window" d={arc(@firing.from, @firing.to, 392.0)}/>
+    <clipPath id="band"><path d={slice(@firing.from, @firing.to, 420.0)}/></clipPath>
+    <g clip-path="url(#band)"><Numerals is_dark={true}/></g>
   }
+}
+
+pub view Forecast() {
+  live room = game.room.on_notch(game.attempt.notch())
+  live thread = follow(@room, game.attempt.now + 1)
+
   if game.can_fire {
     <g class="forecast" class.good={@thread.ending == :ruby}>
       <path class="course" d={line(traced(@thread, @thread.ends_at))}/>

@@ -81,3 +81,11 @@ test "the hint's dots and its mirror follow the present notch" {
     turn(tab, 1)
   }
 }
+
+test "the numerals are dark just where the gold band is" {
+  tab = open_game()
+  expect tab.count(css(`[clip-path="url(#band)"] .inked text`)) == 12
+  expect attribute(tab, "#band path", "d") == "M420.0 -4.4A420 420 0 0 1 351.0 230.6L0 0Z"
+  tab.click("Hint")
+  expect tab.count(css(".inked")) == 0
+}

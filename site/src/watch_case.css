@@ -12,6 +12,8 @@ text {
   dominant-baseline: central;
 }
 
+.inked text { fill: var(--night); stroke: var(--night); stroke-width: 0.8 }
+
 @media (max-width: 600px) {
   text { font-size: 30px }
 }

@@ -20,12 +20,18 @@ pub view WatchCase() {
     }
     <path class="minutes" d={rays(60, 366.0, 374.0)}/>
     <path class="hours" d={rays(12, 364.0, 381.0)}/>
+    <Numerals/>
+  </svg>
+}
+
+pub view Numerals(is_dark: Bool = false) {
+  <g class="numerals" class.inked={is_dark}>
     for hour, numeral in numerals key hour {
       spot = direction(30.0 * F64(hour) - 90.0) * 400.0
       tilt = 30 * hour + (if 3 < hour < 9 { 180 } else { 0 })
       <text transform={shapes.placement(spot, degrees: F64(tilt))}>{numeral}</text>
     }
-  </svg>
+  </g>
 }
 
 // The gradients that the whole picture shares.
