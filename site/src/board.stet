@@ -23,6 +23,11 @@ pub view Board() {
     <WatchCase/>
     <svg class="room" viewBox="-430 -430 860 860" role="img" aria-label="The room">
       for i, mirror in @mirrors key i { <Works mirror={mirror} time={@time}/> }
+      if loupe.is_in_use and not game.is_over { <loupe.Band/> }
+      <Marks marks={game.earlier_marks} notch={replay.notch}/>
+      <Marks marks={replay.rim} notch={replay.notch}/>
+      // The hand passes under the light, and under all that light can meet.
+      <Hand time={@time}/>
       for i, mirror in @mirrors key i {
         if mirror.is_brass {
           <Winder mirror={mirror} notch={replay.notch} time={@time}/>
@@ -33,17 +38,11 @@ pub view Board() {
       if game.is_over {
         <replay.Highlights/>
       } else {
-        if loupe.is_in_use {
-          <loupe.Band/>
-          <loupe.Forecast/>
-        }
+        if loupe.is_in_use { <loupe.Forecast/> }
         <Light bits={game.attempt.bits} time={@time}/>
       }
       for i, mirror in @mirrors key i { <Glass mirror={mirror} time={@time}/> }
       <Lamp lantern={game.room.lantern} is_lit={game.is_shining}/>
-      <Marks marks={game.earlier_marks} notch={replay.notch}/>
-      <Marks marks={replay.rim} notch={replay.notch}/>
-      <Hand time={@time}/>
     </svg>
   </div>
 }

@@ -2,7 +2,7 @@
 import ./clockwork { Notch, ticks_per_round }
 import ./geometry { direction }
 import ./marks { Mark }
-import ./shapes { placement, point }
+import ./shapes { point }
 
 const track_radius = 374.0
 
@@ -25,11 +25,15 @@ pub view Marks(marks: [Mark], notch: Notch) {
   }
 }
 
+// It turns on the middle of the watch, and its point stops among the marks, short of the numerals.
+// The shaft is faint, so that it isn't taken for glass.
 pub view Hand(time: F64) {
-  live degrees = degrees_at(time)
-
-  <g class="hand" transform={placement(direction(@degrees) * track_radius, degrees: @degrees)}>
-    <circle cx="26" r="24"/>
-    <path d="M2-7L-20 0 2 7Z"/>
+  <g class="hand" transform="rotate({degrees_at(time).to_fixed(2)})">
+    <path class="shaft" d="M-62-9L-54 0-62 9-10 5.5 300 2.5V-2.5L-10-5.5Z"/>
+    <circle class="arbor" r="11"/>
+    <path
+      class="spade"
+      d="M284 0Q306-4 314-11Q326-14 338-7Q352-2.5 385 0Q352 2.5 338 7Q326 14 314 11Q306 4 284 0Z"
+    />
   </g>
 }

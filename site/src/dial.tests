@@ -6,7 +6,15 @@ with test_tabs
 test "the hand is at III after three seconds" {
   tab = open_game()
   wait(3s)
-  expect attribute(tab, ".hand", "transform") == "translate(374.0 0.0) rotate(0.00)"
+  expect attribute(tab, ".hand", "transform") == "rotate(0.00)"
+}
+
+test "the hand is drawn over the marks and under the light, in play and in the replay" {
+  tab = open_game()
+  fire(tab, after: 3s, hold: 800ms)
+  expect tab.count(css(".mark ~ .hand ~ .ribbon")) == 1
+  wait(5s)
+  expect tab.count(css(".mark ~ .hand ~ .wasted ~ .threads ~ .successful")) == 1
 }
 
 test "a firing is marked in red, and then in gold or gray" {
