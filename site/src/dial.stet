@@ -15,9 +15,6 @@ pub fn arc(from: Int, to: Int, radius: F64) -> Text {
   "M{point(start)}A{radius} {radius} 0 0 1 {point(end)}"
 }
 
-// The slice of the watch that the hand sweeps between two ticks, out to this radius.
-pub fn slice(from: Int, to: Int, radius: F64) -> Text { arc(from, to, radius) + "L0 0Z" }
-
 pub view Marks(marks: [Mark], notch: Notch) {
   for i, mark in marks key i {
     if mark.notch != notch { continue }

@@ -1,7 +1,7 @@
 // The jeweler's loupe is a hint. It shows the path that light would take if it were fired now, each
 // mirror as that light would find it, and the room's tested firing and notch.
 import icons { Icon }
-import ./dial { arc, slice }
+import ./dial { arc }
 import ./game
 import ./reel { traced }
 import ./shapes { line, placement }
@@ -22,15 +22,13 @@ pub view LoupeButton() {
   <button aria-pressed={@is_in_use} on.click={toggle()}><Icon name={icons.search}/>"Hint"</button>
 }
 
-// Gold numerals would be lost on the gold band, so what it covers of them is drawn again in dark
-// ink.
+// Gold numerals would be lost on the gold band, so they're drawn again over it, with a dark edge.
 pub view Band() {
   live firing = game.attempt.place.firing
 
   if @is_on_tested_notch {
     <path class="window" d={arc(@firing.from, @firing.to, 392.0)}/>
-    <clipPath id="band"><path d={slice(@firing.from, @firing.to, 420.0)}/></clipPath>
-    <g clip-path="url(#band)"><Numerals is_dark={true}/></g>
+    <Numerals is_outlined={true}/>
   }
 }
 

@@ -82,10 +82,9 @@ test "the hint's dots and its mirror follow the present notch" {
   }
 }
 
-test "the numerals are dark just where the gold band is" {
+test "the numerals are drawn over the gold band, with a dark edge" {
   tab = open_game()
-  expect tab.count(css(`[clip-path="url(#band)"] .inked text`)) == 12
-  expect attribute(tab, "#band path", "d") == "M420.0 -4.4A420 420 0 0 1 351.0 230.6L0 0Z"
+  expect tab.texts(css(".window ~ .outlined text"))[3..5] == ["III", "IV"]
   tab.click("Hint")
-  expect tab.count(css(".inked")) == 0
+  expect tab.count(css(".outlined")) == 0
 }

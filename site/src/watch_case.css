@@ -12,7 +12,7 @@ text {
   dominant-baseline: central;
 }
 
-.inked text { fill: var(--night); stroke: var(--night); stroke-width: 0.8 }
+.outlined text { stroke: #110d17; stroke-width: 10; stroke-linejoin: round; paint-order: stroke }
 
 @media (max-width: 600px) {
   text { font-size: 30px }
