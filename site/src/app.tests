@@ -23,6 +23,7 @@ test "each key in the help does what it says" {
   tab.press("escape")
   tab.press("?")
   expect tab.is_visible(role(:dialog, "The jeweler's dream"))
+  expect tab.is_visible("Some rooms have a key.") and tab.is_visible("Turn the key a notch back")
   tab.press("escape")
   fire(tab, after: 100ms, hold: 200ms)
   expect counts(tab) == [0, 0, 20, 380]

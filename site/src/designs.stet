@@ -276,7 +276,7 @@ pub const designs: List<Design> = [
   },
   Design {
     title: "The Master Key",
-    advice: "Four mirrors, and a single notch. Two of them come before the brass.",
+    advice: "Only one notch will do, and your light meets two other mirrors before the brass.",
     room: Room {
       lantern: Lantern { bearing: 350.0, aim: 190.0 },
       mirrors: [

@@ -32,6 +32,13 @@ pub view Help(on.close) {
       "the ruby, and gray if it was lost on the wall or a black onyx. Hold → to hurry the hand."
     </p>
     <p>
+      <b>"Some rooms have a key. "</b>
+      "It sets the brass mirror: D or the right button turns it 15° clockwise, and A or the left "
+      "one turns it back. It's locked while light is traveling, and once the lantern can't fire. "
+      "Each of its twelve notches has its own marks on the rim. A notch turns gray once you've "
+      "tried it, and gold once it has worked."
+    </p>
+    <p>
       <b>"Waste little. "</b>
       "Fill the ruby before the lantern runs dry. It's bright if you lose no more than "
       "{Grade.bright.most_waste}% of what you let out, and flawless at {Grade.flawless.most_waste}%."
