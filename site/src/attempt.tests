@@ -1,5 +1,10 @@
+import ./clockwork { Mirror }
+import ./marks { marks }
+import ./model { check_against_model }
+import ./room { Room }
 import ./samples { opened, play, play_on, tested_brass_corner, tested_corner }
 import ./tested_room { Firing }
+import ./thread { Thread }
 
 test "holding lets out a bit a tick, and letting go cuts the ribbon" {
   attempt = play(tested_corner(), [Firing { from: 3, to: 6 }, Firing { from: 9, to: 10 }], 20)
@@ -102,4 +107,63 @@ test "an empty lantern locks the key, before and after its light lands" {
   var attempt = play(tested_brass_corner(), [Firing { from: 500, to: 900 }], each(900, 2000))
   attempt.turn_key(:clockwise)
   expect attempt.lock() == Lock.lantern_empty and attempt.notch() == 0
+}
+
+// The ticket's own words, apart from `Room.on_notch`.
+fn wound_by_hand(room: Room, notch: Int) -> Room {
+  mirrors = room.mirrors.map(it => Mirror {
+    ..it,
+    angle: it.angle + (if it.is_brass { F64(15 * notch) } else { 0.0 }),
+  })
+
+  Room { ..room, mirrors }
+}
+
+test "however the key and the button are pressed, light meets the mirror as the player saw it" (
+  room: u8,
+  steps: List<(i8, u8, u8)>,
+) {
+  set_time_limit(120s)
+  place = opened(13 + Int(room) % 6)
+  var attempt = Attempt(place), notch = 0, lands_at = 0.0
+
+  // The notch at each tick, and each bit's firing time, notch and thread.
+  var seen = List<Int>(), fired = List<(Int, Int, Thread)>()
+  for (presses, hold, pause) in steps[..min(steps.size, 8)] {
+    for _ in 0..Int(presses).abs() % 14 {
+      attempt.turn_key(if presses > 0 { :clockwise } else { :back })
+      if lands_at <= F64(seen.size) and attempt.can_fire() {
+        notch = (notch + (if presses > 0 { 1 } else { 11 })) % 12
+      }
+    }
+
+    for is_pressed in List.filled(Int(hold) / 2, true) + List.filled(6 * Int(pause), false) {
+      seen.push(notch)
+      if is_pressed and attempt.can_fire() {
+        thread = follow(wound_by_hand(place.room, notch), seen.size)
+        fired.push((seen.size, notch, thread))
+        lands_at = max(lands_at, thread.ends_at)
+      }
+
+      attempt.tick(is_pressed)
+    }
+
+    expect attempt.notch() == notch
+  }
+
+  expect attempt.bits.map(bit => (bit.fired_at, Int(bit.notch), bit.thread)) == fired
+  for tick, then in seen { expect attempt.notch_at(tick) == then }
+  for (tick, then, thread) in fired {
+    if tick % 10 == 0 { check_against_model(wound_by_hand(place.room, then), tick) }
+    expect thread.legs.all(leg => attempt.notch_at(leg.time.to_int_clamped()) == then)
+  }
+
+  // The rim has each bit once, on its own notch and with its own fate.
+  marked = marks(attempt.bits, Int.max_value()).flat_map(
+    mark => List.filled_by(
+      mark.to - mark.from,
+      i => ((mark.from + i) % 1200, Int(mark.notch), mark.state == :collected),
+    )
+  )
+  expect marked == fired.map(((tick, then, thread)) => (tick % 1200, then, thread.ending == :ruby))
 }
