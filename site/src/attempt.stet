@@ -144,6 +144,7 @@ pub fn Attempt.tick(edit self, is_open: Bool) {
   claim @bits.size == old @bits.size + (if is_open and old @can_fire() { 1 } else { 0 })
   claim every i, bit in old @bits { identical(@bits[i], bit) }
   claim if @bits.size > old @bits.size { @bits[@bits.size - 1].fired_at == @now }
+  claim if @bits.size > old @bits.size { @bits[@bits.size - 1].notch == @notch() }
   claim identical(@place, old @place)
   claim @notch() == old @notch()
   claim every tick: Int { @notch_at(tick) == (old self).notch_at(tick) }

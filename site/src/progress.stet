@@ -17,14 +17,10 @@ fn Progress.saved_under(self, room: Int) -> Int? {
 pub fn Progress.best(self, number: RoomNumber) -> Int? {
   // The first twelve rooms and the dreams have the bests that were saved before there was a key.
   claim if number <= 12 { result == @saved_under(number) }
-  claim if number > rooms.designed_count {
-    result == @saved_under(12 + number - rooms.designed_count)
-  }
+  claim if number > 18 { result == @saved_under(number - 6) }
 
   // The rooms between them can't inherit one.
-  claim if 12 < number <= rooms.designed_count and @records.all(it => it.room >= 1) {
-    result is none
-  }
+  claim if 12 < number <= 18 and @records.all(it => it.room >= 1) { result is none }
 
   @saved_under(serial(number))
 }

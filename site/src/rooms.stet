@@ -16,7 +16,7 @@ const first_designs = 12
 pub fn serial(number: RoomNumber) -> Int {
   if number <= first_designs { return number }
   if number <= designed_count { return first_designs - number }
-  first_designs + number - designed_count
+  number - designed_count + first_designs
 }
 
 // Even a room that was laid out in advance is tried out again each time that it's opened.
