@@ -8,6 +8,7 @@ gathers again. Fill the ruby, and waste as little as you can.
 - **Read the rim.** The clockwork repeats every twelve seconds. A firing time turns gold if its
   light reached the ruby and gray if it didn't, and stays marked until you leave the room.
 - **Watch the replay,** which draws the successful threads in gold. You can pause it and scrub it.
+- **Set the brass mirror** with A and D, in the rooms that have a key (see below).
 - Hold → to hurry the clock. S starts over, H shows a hint, R lists the rooms and ? explains it all.
 
 There are twelve designed rooms, then six with a winding key, and after them the game dreams up
@@ -54,7 +55,9 @@ that's 720 wide, and cover light that's fired in an attempt's first 115 days, by
 - Proved (thread.stet): light starts at the lantern, along its aim. Every bounce starts where the
   light has got to, and uses that mirror's angle at that time. It keeps the motion along the glass
   and reverses the motion across it, to within 1e-9, however many bounces came before. Every bit in
-  an attempt follows the path for the tick at which it was fired (attempt.stet).
+  an attempt follows the path for the tick and the notch at which it was fired (attempt.stet).
+- Proved (room.stet, attempt.stet): a notch adds 15° to the brass mirror and changes nothing else.
+  The key is on a bit's notch at every tick at which that bit is traveling.
 - Proved† (thread.stet): each bounce is later than the last, and is on the glass. That is, the light
   is within the mirror's reach, is still on the side that it came in on, and would have changed
   sides within a millionth of a second. Light that crosses a mirror's sweep without bouncing leaves
@@ -64,9 +67,20 @@ that's 720 wide, and cover light that's fired in an attempt's first 115 days, by
   direction of length 1.
 - Only tested: that light never goes through the glass and back again unnoticed, or through it just
   before fading. A slow model (model.tests) creeps along the path for every tick of a round in rooms
-  1 to 40, and for samples of later rooms. The search doesn't look for a graze that's over within a
-  millionth of a second, or for a bounce that soon after another. The mirrors' motions, the light's
-  speed, where the lantern stands and which way an angle points are only tested too.
+  1 to 46, on every notch, and for samples of later rooms. The search doesn't look for a graze
+  that's over within a millionth of a second, or for a bounce that soon after another. The mirrors'
+  motions, the light's speed, where the lantern stands and which way an angle points are only tested
+  too.
+
+**Turning the key never changes the path or the fate of light that has already been fired.**
+
+- Proved (attempt.stet): a turn leaves every bit, the clock and the notch at each earlier tick as
+  they were. In a room with a key, a press moves it by one notch just when no light is
+  traveling and the lantern can still fire. Any other press changes nothing, and time alone never
+  moves the key. The reason that's given for a lock is true.
+- Proved (marks.stet): each mark begins at a bit that has the mark's notch and state.
+- Only tested: that the rest of a mark agrees with its bits, which notches count as tried or gold,
+  and that the rim, the hint and the replay draw the right notch.
 
 **Every bit is counted once, as traveling, lost or collected.**
 
@@ -80,15 +94,17 @@ that's 720 wide, and cover light that's fired in an attempt's first 115 days, by
   an onyx or the wall, or fades at twenty seconds. No light passes through the ruby or an onyx.
 - Only tested: that light stays inside the wall, and that following it comes to an end.
 
-**A room is used only after a tested firing time reaches the ruby.**
+**A room is used only after a tested firing, on a tested notch if it has a key, fills the ruby.**
 
 - This is checked each time that a room is opened, by following every bit of its firing.
 - Proved (tested_room.stet): a room passes just when that firing is one hold that the lantern can
-  supply, is long enough to fill the ruby, and has only bits that would be collected. Each of their
-  paths ends touching the ruby†. An attempt can't be made in a room that hasn't passed.
-- Only tested: that rooms 1 to 40 and samples of later ones do pass, and that playing the firings of
-  the first 24 wastes nothing. The search for a dream gives up after 200,000 sketches, and that room
-  then couldn't be opened. None of the first 10,000 dreams takes more than 1,500.
+  supply, is long enough to fill the ruby, and has only bits that would be collected on that notch.
+  Each of their paths ends touching the ruby†. An attempt can't be made in a room that hasn't
+  passed.
+- Only tested: that rooms 1 to 46 and samples of later ones do pass, that playing the firings of the
+  first 30 wastes nothing, and which notches reach the ruby, at every tick of a round. The search
+  for a dream gives up after 200,000 sketches, and that room then couldn't be opened. None of the
+  first 10,000 dreams takes more than 1,500.
 
 **The replay, the rim and the saved bests agree with what happened.**
 
@@ -97,10 +113,12 @@ that's 720 wide, and cover light that's fired in an attempt's first 115 days, by
   own, or one that was fired at most two ticks earlier and met the same mirrors.
 - Proved (attempt.stet, progress.stet): a ruby has a score once it's full. That never changes, and
   is the waste that the attempt ends with. Recording a result keeps the lesser waste for that room,
-  and leaves the other rooms' bests alone.
+  and leaves the other rooms' bests alone. The first twelve rooms and the dreams read their bests
+  from where they were saved before there was a key, and a room with a key inherits none of those.
 - Only tested: that a full ruby is recorded at once (after every event and frame of the page tests),
-  that a mark on the rim holds in later rounds, all that the page draws, its controls, and the
-  saving itself. The tests check which notes are played, but not how they sound.
+  that a mark on the rim holds in later rounds, that the dreams keep their layouts, all that the
+  page draws, its controls, and the saving itself. The tests check which notes are played, but not
+  how they sound.
 
 ## Where the brief was silent
 
@@ -120,6 +138,7 @@ that's 720 wide, and cover light that's fired in an attempt's first 115 days, by
   less, bright at 35% or less, and otherwise cloudy.
 - A grade is saved as the ruby fills, with the light that's still out counted by where it will end.
 - Both faces of a mirror reflect.
+- The tray draws a plan of each designed room. A dream has a moon, since finding one takes a search.
 - The page scrolls to its top when a verdict comes or goes, and in a new room.
 
 ## The code
@@ -134,7 +153,7 @@ It's all in site/src, and each file's tests and styles are beside it.
 | What to draw and play, as plain functions | shapes, ribbon, marks, reel, tune |
 | The state | game, levers, replay, loupe, sound |
 | The watch | board, watch_case, pieces, light, dial |
-| The rest of the page | app, gauges, controls, verdict, tray, miniature, help |
+| The rest of the page | app, gauges, controls, winding_key, verdict, tray, miniature, help |
 
 It uses Stet's look, icons, dialog and shortcuts. Space and → are handled by hand, since shortcuts
 doesn't report a key's release. It leaves out toasts, because a verdict has to stay beside its
