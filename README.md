@@ -23,8 +23,10 @@ It's written in Stet, whose pages are experimental. It has been tried only in Ch
 
 ## Open questions for the owner
 
-1. **Should the rim rewind in every room's replay?** It does in a room with a key. The others keep
-   the finished attempt's marks on the rim throughout, as they always have.
+1. **Is light "past the brass" only once it has left the ring that the mirror turns in?** The game
+   takes it so. Light that has just bounced, or that will cross the ring and miss the glass, still
+   locks the key. A turn could put the glass in its way, and it would then have to change its path
+   or go through the mirror, which the rules below forbid.
 
 ## The winding key
 
@@ -34,13 +36,19 @@ Six rooms have one brass mirror, which you set with a key. Work out where the li
   row of notches. The notches run from 0 to 11 and wrap. Each adds 15° to the brass mirror's angle,
   on top of its clockwork. A turn costs no light and no time, so one ruby can be filled from several
   notches. Holding A or D turns it only once.
-- **The key is locked** while light is traveling, and once the lantern is empty or the ruby is full.
-  The page says which, and a press is then ignored.
-- **Each notch has its own marks,** and the rim shows the present notch's. In the row of notches,
-  one that has any mark is gray, or gold if it has a gold one. Starting over keeps the notch and the
+- **The key is locked** while any light is on its way to the brass mirror, directly or by other
+  mirrors, until that light has left the mirror's ring for the last time. It's also locked once the
+  lantern is empty or the ruby is full. The page says which, and a press is then ignored.
+- **Otherwise it's free,** even while the lantern is open. You can turn it and fire on the new notch
+  while an earlier ribbon is still in the air.
+- **Each notch has its own marks,** and the rim shows the present notch's. A mark belongs to the
+  notch on which its light was fired, wherever the key is when it lands. In the row of notches, one
+  that has any mark is gray, or gold if it has a gold one. Starting over keeps the notch and the
   marks, but forgets light that was still on its way to an unfilled ruby, as in any room. Leaving
   the room clears them, and a room opens on notch 0.
-- **The replay** shows the mirror, its notch and the rim as they were at each moment.
+- **The replay** shows the mirror, its notch and the rim as they were at each moment, with all the
+  ribbons that were in the air. The rim rewinds only in a room with a key. The others keep the
+  finished attempt's marks on it throughout.
 - **The hint** names the tested notch, and shows its gold band only there. Its dots follow the
   present notch.
 - No light reaches the ruby on notch 0, and at most four notches let any reach it.
