@@ -37,6 +37,12 @@ pub fn Leg.times_inside(self, circle: Circle) -> (F64, F64)? {
   (@time + max(near, 0.0) / light_speed, @time + far / light_speed)
 }
 
+// Whether the light is in the circle at any time from `from` to `until`.
+pub fn Leg.visits(self, circle: Circle, from: F64, until: F64) -> Bool {
+  (enters, leaves) = @times_inside(circle) else return false
+  max(enters, from) <= min(leaves, until)
+}
+
 // Times get coarser as they grow, so rounding is only bounded for these.
 pub spec fn Leg.is_in_range(self, time: F64) -> Bool {
   @start.is_within(3000.0) and -1.1e9 <= @time <= 1.1e9 and @time <= time <= @time + 2000.0

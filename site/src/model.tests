@@ -82,6 +82,19 @@ fn crosses(leg: Leg, mirror: Mirror, from: F64, to: F64) -> Bool {
   max(along.abs(), next_along.abs()) < mirror.reach and above * next_above < 0.0
 }
 
+// The last tick at which the light is in the circle or has yet to get there, if it ever does. This
+// creeps back from the light's end, and never by more than the gap that's left.
+pub fn last_tick_bound_for(thread: Thread, circle: Circle) -> Int? {
+  var time = thread.ends_at
+  while time >= thread.legs[0].time {
+    space = gap(thread.position_at(time), circle)
+    if space < 1e-9 { return time.floor().to_int() }
+    time -= space / 1.44
+  }
+
+  none
+}
+
 fn gap(point: Vector, stone: Circle) -> F64 { point.distance_to(stone.center) - stone.radius }
 
 // This may be too little, but is never too much.

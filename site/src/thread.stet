@@ -3,7 +3,7 @@
 import ./arrival { first_arrival, is_on_glass, keeps_its_side }
 import ./clockwork { ticks_per_second }
 import ./contact { stays_out, touches, touching_is_near }
-import ./geometry { Vector, direction, obeys_law_of_reflection, reflect }
+import ./geometry { Circle, Vector, direction, obeys_law_of_reflection, reflect }
 import ./leg { Leg, times_are_right }
 import ./room { Room, wall }
 
@@ -30,6 +30,18 @@ pub fn Thread.end(self) -> Vector {
   }
 
   @position_at(@ends_at)
+}
+
+// When the light leaves this leg, by a bounce or by coming to its end.
+pub fn Thread.leg_ends_at(self, index: Int) -> F64 { @legs.get(index + 1)?.time else @ends_at }
+
+// Whether the light is in the circle at the time `from`, or at any later one.
+pub fn Thread.visits(self, circle: Circle, from: F64) -> Bool {
+  for i, leg in @legs {
+    if leg.visits(circle, from, @leg_ends_at(i)) { return true }
+  }
+
+  false
 }
 
 // `after` begins where `before` has got to, and is turned by the mirror as it lies at that instant.

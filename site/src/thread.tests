@@ -1,6 +1,6 @@
 import ./clockwork { Mirror, Motion }
 import ./geometry { Circle }
-import ./model { check_against_model, seen_from }
+import ./model { check_against_model, last_tick_bound_for, seen_from }
 import ./room { Lantern }
 import ./samples { corner_room, dreamed, motions, open_room, opened }
 
@@ -123,4 +123,31 @@ test "a wheel and a ratchet overtake light in the game's own rooms, and it can s
   place = dreamed(11)
   ticks = List.filled_by(place.firing.to - place.firing.from, i => place.firing.from + i)
   expect ticks.count(tick => overtakings(place.room, tick).has(true)) == 14
+}
+
+test "light visits a circle until it has left it, and not if it's turned or stopped short of it" {
+  // This bit goes right until 300, and then down until the ruby stops it at 383.3.
+  thread = follow(corner_room(), 100)
+  sweep = corner_room().mirrors[0].sweep()
+  expect [100.0, 300.0, 341.6].all(time => thread.visits(sweep, time))
+  expect not thread.visits(sweep, 341.7)
+
+  behind_mirror = Circle { center: Vector(150.0, 0.0), radius: 60.0 }
+  behind_ruby = Circle { center: Vector(-28.0, 280.0), radius: 60.0 }
+  expect not thread.visits(behind_mirror, 100.0) and not thread.visits(behind_ruby, 100.0)
+}
+
+test "in each room with a key, all light visits the brass for as long as the model says" {
+  set_time_limit(120s)
+  room = opened(each(13..=18)).room.on_notch(each(0..12))
+  brass = room.mirrors.first_where(it => it.is_brass) else panic("a key sets a brass mirror")
+  for tick in 1..=1200 {
+    thread = follow(room, tick)
+    last = last_tick_bound_for(thread, brass.sweep())
+    expect thread.visits(brass.sweep(), F64(tick)) == (last is not none)
+    if last is some(then) {
+      expect thread.visits(brass.sweep(), F64(then))
+      expect not thread.visits(brass.sweep(), F64(then + 1))
+    }
+  }
 }
