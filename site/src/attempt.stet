@@ -2,6 +2,7 @@
 import ./clockwork { Notch, notch_count }
 import ./contact { touches }
 import ./ledger { Bit, Tally }
+import ./room { Room }
 import ./tested_room { TestedRoom, spool }
 import ./thread { follow, horizon }
 
@@ -11,7 +12,14 @@ data Turn { at: Int, notch: Notch }
 pub type Way = clockwise | back
 
 // Why the key won't turn.
-pub type Lock = ruby_full | lantern_empty | light_traveling
+pub type Lock = ruby_full | lantern_empty | light_bound_for_brass
+
+// Light isn't done with the brass mirror until it has left that mirror's sweep for good. Even if it
+// has bounced already, or is going to miss the glass, a turn could put the glass in its way.
+fn is_bound_for_brass(bit: Bit, room: Room, tick: Int) -> Bool {
+  bit.state_at(tick) == :traveling
+    and room.mirrors.any(it => it.is_brass and bit.thread.visits(it.sweep(), F64(tick)))
+}
 
 pub type Attempt {
   pub readonly place: TestedRoom,
@@ -29,10 +37,10 @@ pub type Attempt {
   claim every bit in @bits {
     identical(bit.thread, follow(@place.room.on_notch(bit.notch), bit.fired_at))
   }
-  // The key is on a bit's notch for as long as that bit travels, in play and in the replay.
+  // The key is on a bit's notch until that bit is done with the brass, in play and in the replay.
   claim every bit in @bits {
     every tick: Int {
-      if bit.state_at(tick) == :traveling { @notch_at(tick) == bit.notch }
+      if is_bound_for_brass(bit, @place.room, tick) { @notch_at(tick) == bit.notch }
     }
   }
   // No turn is kept for later.
@@ -105,19 +113,24 @@ pub fn Attempt.score(self) -> Int? {
 
 pub fn Attempt.lock(self) -> Lock? {
   spec has_landed = every bit in @bits { bit.state_at(@now) is :lost | :collected }
-  claim (result is none) == (has_landed and @bits.size < 400 and not @is_ruby_full())
+  spec is_brass_clear = every bit in @bits { not is_bound_for_brass(bit, @place.room, @now) }
+  claim (result is none) == (is_brass_clear and @bits.size < 400 and not @is_ruby_full())
+
+  // Light that has landed never keeps the player waiting.
+  claim if has_landed and @bits.size < 400 and not @is_ruby_full() { result is none }
 
   // The reason that's given is true.
   claim match result {
     some(:ruby_full) => @is_ruby_full()
     some(:lantern_empty) => @bits.size == 400
-    some(:light_traveling) => not has_landed
+    some(:light_bound_for_brass) => not has_landed and not is_brass_clear
     none => true
   }
 
   if @is_ruby_full() { return :ruby_full }
   if @light_left() == 0 { return :lantern_empty }
-  if @tally().traveling > 0 { :light_traveling } else { none }
+  if @bits.any(bit => is_bound_for_brass(bit, @place.room, @now)) { return :light_bound_for_brass }
+  none
 }
 
 // Turns the key by a notch, if there is one and it isn't locked.

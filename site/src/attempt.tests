@@ -1,6 +1,6 @@
 import ./clockwork { Mirror }
 import ./marks { marks }
-import ./model { check_against_model }
+import ./model { check_against_model, last_tick_bound_for }
 import ./room { Room }
 import ./samples { opened, play, play_on, tested_brass_corner, tested_corner }
 import ./tested_room { Firing }
@@ -94,7 +94,7 @@ test "one ruby is filled from two notches, and the key's past is kept" {
   var attempt = Attempt(tested_brass_corner(), notch: 2)
   play_on(edit attempt, [Firing { from: 100, to: 130 }], 300)
   attempt.turn_key(:clockwise)
-  expect attempt.lock() == Lock.light_traveling and attempt.notch() == 2
+  expect attempt.lock() == Lock.light_bound_for_brass and attempt.notch() == 2
 
   play_on(edit attempt, [], 600)
   attempt.turn_key(:back)
@@ -107,6 +107,37 @@ test "an empty lantern locks the key, before and after its light lands" {
   var attempt = play(tested_brass_corner(), [Firing { from: 500, to: 900 }], each(900, 2000))
   attempt.turn_key(:clockwise)
   expect attempt.lock() == Lock.lantern_empty and attempt.notch() == 0
+}
+
+test "light that has bounced locks the key until it's out of the glass's reach" {
+  // The bit bounces at the pivot at 300, is 60 units below it at 341.7, and lands at 383.3.
+  var attempt = Attempt(tested_brass_corner(), notch: 2)
+  play_on(edit attempt, [Firing { from: 100, to: 101 }], 341)
+  expect attempt.lock() == Lock.light_bound_for_brass
+  attempt.tick(false)
+  expect attempt.lock() is none and attempt.tally() == Tally { traveling: 1 }
+}
+
+test "light that will miss the glass locks the key, since the next notch would be in its way" {
+  place = opened(13)
+  var attempt = Attempt(place, notch: 5)
+  play_on(edit attempt, [Firing { from: 100, to: 101 }], each(100, 200, 320))
+  expect [5, 6].map(notch => follow(wound_by_hand(place.room, notch), 100).legs.size) == [1, 2]
+  attempt.turn_key(:clockwise)
+  expect attempt.lock() == Lock.light_bound_for_brass and attempt.notch() == 5
+
+  play_on(edit attempt, [], 400)
+  expect attempt.lock() is none and attempt.tally() == Tally { traveling: 1 }
+}
+
+test "light that will come back to the brass locks the key between its two bounces" {
+  var attempt = Attempt(opened(15), notch: 2)
+  play_on(edit attempt, [Firing { from: 700, to: 701 }], 1366)
+  expect attempt.bits[0].thread.legs.map(leg => leg.time.round())
+    == [700.0, 1035.0, 1198.0, 1366.0, 1542.0]
+  expect attempt.lock() == Lock.light_bound_for_brass
+  play_on(edit attempt, [], 1650)
+  expect attempt.lock() is none and attempt.tally() == Tally { traveling: 1 }
 }
 
 // The ticket's own words, apart from `Room.on_notch`.
@@ -125,14 +156,15 @@ test "however the key and the button are pressed, light meets the mirror as the 
 ) {
   set_time_limit(120s)
   place = opened(13 + Int(room) % 6)
-  var attempt = Attempt(place), notch = 0, lands_at = 0.0
+  brass = place.room.mirrors.first_where(it => it.is_brass) else panic("a key sets a brass mirror")
+  var attempt = Attempt(place), notch = 0, locked_until = -1
 
   // The notch at each tick, and each bit's firing time, notch and thread.
   var seen = List<Int>(), fired = List<(Int, Int, Thread)>()
   for (presses, hold, pause) in steps[..min(steps.size, 8)] {
     for _ in 0..Int(presses).abs() % 14 {
       attempt.turn_key(if presses > 0 { :clockwise } else { :back })
-      if lands_at <= F64(seen.size) and attempt.can_fire() {
+      if locked_until < seen.size and attempt.can_fire() {
         notch = (notch + (if presses > 0 { 1 } else { 11 })) % 12
       }
     }
@@ -142,10 +174,13 @@ test "however the key and the button are pressed, light meets the mirror as the 
       if is_pressed and attempt.can_fire() {
         thread = follow(wound_by_hand(place.room, notch), seen.size)
         fired.push((seen.size, notch, thread))
-        lands_at = max(lands_at, thread.ends_at)
+        if last_tick_bound_for(thread, brass.sweep()) is some(last) {
+          locked_until = max(locked_until, last)
+        }
       }
 
       attempt.tick(is_pressed)
+      expect (attempt.lock() is none) == (locked_until < seen.size and attempt.can_fire())
     }
 
     expect attempt.notch() == notch
@@ -155,7 +190,11 @@ test "however the key and the button are pressed, light meets the mirror as the 
   for tick, then in seen { expect attempt.notch_at(tick) == then }
   for (tick, then, thread) in fired {
     if tick % 10 == 0 { check_against_model(wound_by_hand(place.room, then), tick) }
-    expect thread.legs.all(leg => attempt.notch_at(leg.time.to_int_clamped()) == then)
+    for leg in thread.legs {
+      if leg.mirror is some(index) and place.room.mirrors[index].is_brass {
+        expect attempt.notch_at(leg.time.to_int_clamped()) == then
+      }
+    }
   }
 
   // The rim has each bit once, on its own notch and with its own fate.

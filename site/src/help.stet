@@ -34,9 +34,10 @@ pub view Help(on.close) {
     <p>
       <b>"Some rooms have a key. "</b>
       "It sets the brass mirror: D or the right button turns it 15° clockwise, and A or the left "
-      "one turns it back. It's locked while light is traveling, and once the lantern can't fire. "
-      "Each of its twelve notches has its own marks on the rim. A notch turns gray once you've "
-      "tried it, and gold once it has worked."
+      "one turns it back. It's locked while light is on its way to the brass or inside its ring, "
+      "and once the lantern can't fire. At any other time you can turn it and fire again, with a "
+      "ribbon still in the air. Light marks the rim of the notch that it was fired on. A notch "
+      "turns gray once you've tried it, and gold once it has worked."
     </p>
     <p>
       <b>"Waste little. "</b>

@@ -43,19 +43,26 @@ pub fn load_old_save(tab: BrowserTab, wastes: [Int]) {
   tab.reload()
 }
 
-// A visit to The Winding Key in which each frame is one tick, so that the steps below are exact.
+// A visit to a room in which each frame is one tick, so that the steps below are exact.
 pub type Visit { pub readonly tab: BrowserTab, now: Int = 0 }
 
-pub fn visit_winding_key() -> Visit {
+pub fn visit_room(title: Str) -> Visit {
   tab = open_game()
   tab.set_frame_rate(100)
-  choose_room(tab, "The Winding Key")
+  choose_room(tab, title)
   Visit { tab }
 }
+
+pub fn visit_winding_key() -> Visit { visit_room("The Winding Key") }
 
 pub fn Visit.wait_until(edit self, tick: Int) {
   wait(10ms * (tick - @now))
   @now = tick
+}
+
+pub fn Visit.start_over(edit self) {
+  @tab.press("s")
+  @now = 0
 }
 
 // Fires at both of these ticks, and all those between.

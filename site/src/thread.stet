@@ -1,5 +1,5 @@
-// The path of one bit of light. The player can't move a mirror while any light is traveling, so the
-// whole path can be worked out at the moment when the bit is fired.
+// The path of one bit of light. The player can't move a mirror that the light could still meet, so
+// the whole path can be worked out at the moment when the bit is fired.
 import ./arrival { first_arrival, is_on_glass, keeps_its_side }
 import ./clockwork { ticks_per_second }
 import ./contact { stays_out, touches, touching_is_near }

@@ -33,7 +33,8 @@ li {
 .notch-gold { color: var(--night); background: var(--bright-gold) }
 li[aria-current="true"] { outline: 2px solid var(--ivory); outline-offset: 1px; font-weight: 700; z-index: 1 }
 
-p { grid-column: 1 / -1; margin: 0; color: var(--faded); font-size: 0.85rem; line-height: 1.2; text-align: center }
+/* The longest reason for a lock takes two lines, and mustn't move the buttons below it. */
+p { grid-column: 1 / -1; min-height: 2.4em; margin: 0; color: var(--faded); font-size: 0.85rem; line-height: 1.2; text-align: center }
 
 /* Where there's little room, the key stays with the fire button, in sight of the watch. */
 @media (orientation: portrait), (max-height: 620px) {

@@ -11,9 +11,9 @@ live lock = game.attempt.lock()
 live every_mark = game.earlier_marks + replay.rim
 
 table reason(lock: Lock) -> Str {
-  :light_traveling => "The key is locked while light is traveling."
-  :lantern_empty   => "The key is locked, since the lantern is empty."
-  :ruby_full       => "The key is locked, since the ruby is full."
+  :light_bound_for_brass => "The key is locked while light is on its way to the brass mirror, or passing it."
+  :lantern_empty         => "The key is locked, since the lantern is empty."
+  :ruby_full             => "The key is locked, since the ruby is full."
 }
 
 pub view WindingKey() {

@@ -1,7 +1,7 @@
 import test_tabs { BrowserTab, css, wait }
 import ./dial { arc }
 import ./player {
-  attribute, choose_room, counts, fire, open_game, rim, shown_notch, standings, turn,
+  attribute, choose_room, counts, fire, open_game, rim, shown_notch, standings, turn, visit_room,
   visit_winding_key,
 }
 
@@ -9,6 +9,9 @@ with test_tabs
 
 const back = "Turn the key back"
 const clockwise = "Turn the key clockwise"
+
+const locked_by_light =
+  "The key is locked while light is on its way to the brass mirror, or passing it."
 
 // What the page says about the key, if its buttons are dimmed.
 fn shown_lock(tab: BrowserTab) -> Text? {
@@ -34,7 +37,7 @@ test "the buttons turn the brass mirror at once, on top of its clockwork" {
   expect counts(tab) == [0, 0, 0, 400]
 }
 
-test "case 2: the key wraps, and a press while light is traveling is ignored" {
+test "case 2: the key wraps, and a press while light is bound for the brass is ignored" {
   var visit = visit_winding_key()
   tab = visit.tab
   expect shown_notch(tab) == 0
@@ -46,7 +49,7 @@ test "case 2: the key wraps, and a press while light is traveling is ignored" {
   visit.fire(100, 199)
   visit.wait_until(300)
   tab.press("d")
-  expect shown_notch(tab) == 0 and shown_lock(tab) == "The key is locked while light is traveling."
+  expect shown_notch(tab) == 0 and shown_lock(tab) == locked_by_light
   visit.wait_until(671)
   expect counts(tab) == [0, 100, 0, 300] and shown_notch(tab) == 0 and shown_lock(tab) is none
 }
@@ -57,7 +60,7 @@ test "case 3: one ruby is filled from two notches, and the key stays locked unti
   turn(tab, 3)
   visit.fire(100, 139)
   visit.wait_until(523)
-  expect shown_lock(tab) is not none
+  expect shown_lock(tab) is none and counts(tab) == [39, 0, 1, 360]
   visit.wait_until(524)
   expect shown_lock(tab) is none and counts(tab) == [40, 0, 0, 360]
 
@@ -135,4 +138,128 @@ test "a notch shows as tried once light is fired, but as gold only when some has
   wait(6s)
   expect standings(tab) == ([], ["3"]) and rim(tab, "lost") == [arc(292, 321, 374.0)]
   expect tab.name_of(css(".notch-gold")) == "Notch 3, gold"
+}
+
+test "the key is free once the light is past the brass, and that light marks its own notch" {
+  var visit = visit_winding_key()
+  tab = visit.tab
+  turn(tab, 3)
+  visit.fire(100, 139)
+  visit.wait_until(300)
+  tab.press("d")
+  expect shown_lock(tab) == locked_by_light and shown_notch(tab) == 3
+  visit.wait_until(450)
+  expect shown_lock(tab) is none and shown_notch(tab) == 3 and counts(tab) == [0, 0, 40, 360]
+
+  turn(tab, 1)
+  expect shown_notch(tab) == 4 and standings(tab) == (["3"], [])
+  visit.wait_until(524)
+  expect counts(tab) == [40, 0, 0, 360] and tab.count(css(".mark")) == 0
+  expect standings(tab) == ([], ["3"])
+  turn(tab, -1)
+  expect rim(tab, "collected") == [arc(100, 140, 374.0)] and tab.count(css(".mark")) == 1
+}
+
+test "a second ribbon is fired on a new notch while the first is in the air" {
+  var visit = visit_winding_key()
+  tab = visit.tab
+  turn(tab, 3)
+  visit.fire(100, 139)
+  visit.wait_until(450)
+  turn(tab, 1)
+  visit.fire(460, 499)
+  expect counts(tab) == [13, 0, 67, 320]
+  expect rim(tab, "traveling") == [arc(460, 500, 374.0)] and tab.count(css(".mark")) == 1
+  visit.wait_until(600)
+  expect shown_lock(tab) == locked_by_light
+
+  visit.wait_until(868)
+  expect not tab.is_visible("The ruby is full")
+  visit.wait_until(869)
+  expect tab.is_visible("The ruby is full")
+  visit.wait_until(878)
+  expect tab.count(css(".verdict")) == 0
+  visit.wait_until(879)
+  expect tab.texts(css("h3")) == ["Flawless"] and counts(tab) == [80, 0, 0, 320]
+}
+
+test "the key is free while light that's past the brass has another mirror ahead of it" {
+  var visit = visit_room("The Periscope")
+  tab = visit.tab
+  turn(tab, 9)
+  visit.fire(190, 229)
+  visit.wait_until(320)
+  expect shown_lock(tab) == locked_by_light
+  visit.wait_until(500)
+  expect shown_lock(tab) is none and counts(tab) == [0, 0, 40, 360]
+  turn(tab, 1)
+  visit.wait_until(782)
+  expect shown_notch(tab) == 10 and counts(tab) == [40, 0, 0, 360]
+}
+
+test "light that's bound elsewhere leaves the key free, and a turn in one hold splits its marks" {
+  set_time_limit(120s)
+  var visit = visit_room("The Master Key")
+  tab = visit.tab
+  visit.wait_until(99)
+  tab.key_down("space")
+  for tick in 100..=705 {
+    visit.wait_until(tick)
+    if tick == 150 { tab.press("d") }
+    if tick == 199 { tab.key_up("space") }
+    expect not tab.is_disabled(clockwise)
+  }
+
+  expect shown_notch(tab) == 1 and counts(tab) == [0, 100, 0, 300]
+  expect rim(tab, "lost") == [arc(151, 200, 374.0)] and tab.count(css(".mark")) == 1
+  turn(tab, -1)
+  expect rim(tab, "lost") == [arc(100, 151, 374.0)] and tab.count(css(".mark")) == 1
+  expect standings(tab) == (["0", "1"], [])
+}
+
+test "light that's on its way to the brass by other mirrors locks the key" {
+  set_time_limit(120s)
+  var visit = visit_room("The Master Key")
+  tab = visit.tab
+  turn(tab, 8)
+  visit.fire(587, 626)
+  for tick in [700, 1250] {
+    visit.wait_until(tick)
+    expect shown_lock(tab) == locked_by_light
+  }
+
+  visit.wait_until(1450)
+  expect shown_lock(tab) is none and counts(tab) == [0, 0, 40, 360]
+  visit.wait_until(1908)
+  expect counts(tab) == [40, 0, 0, 360]
+}
+
+test "an empty lantern or a full ruby locks the key, though all the light is past the brass" {
+  var visit = visit_winding_key()
+  tab = visit.tab
+  visit.fire(1, 400)
+  visit.wait_until(750)
+  tab.press("d")
+  expect counts(tab) == [0, 279, 121, 0] and shown_notch(tab) == 0
+  expect shown_lock(tab) == "The key is locked, since the lantern is empty."
+
+  visit.start_over()
+  turn(tab, 3)
+  visit.fire(100, 199)
+  visit.wait_until(560)
+  tab.press("d")
+  expect counts(tab) == [80, 0, 20, 300] and shown_notch(tab) == 3
+  expect shown_lock(tab) == "The key is locked, since the ruby is full."
+}
+
+test "the reason for a lock doesn't move the buttons below it" {
+  set_time_limit(120s)
+  (width, height) = each((320, 568), (1366, 650))
+  tab = open_game()
+  tab.resize(width, height)
+  choose_room(tab, "The Winding Key")
+  before = tab.bounding_box("Hold to hurry").y
+  fire(tab, after: 0s, hold: 100ms)
+  expect shown_lock(tab) == locked_by_light
+  expect tab.bounding_box("Hold to hurry").y.is_near(before, 0.1)
 }
