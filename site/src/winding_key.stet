@@ -3,6 +3,7 @@ import icons { Icon }
 import ./attempt { Lock, Way }
 import ./clockwork { notch_count }
 import ./game
+import ./levers
 import ./loupe
 import ./marks { standing }
 import ./replay
@@ -49,7 +50,27 @@ pub view WindingKey() {
 
 // A button that was really disabled would lose the focus each time that light was fired.
 view TurnButton(way: Way, children: view(), ...button) {
-  <button type="button" aria-disabled={@lock is not none} on.click={game.turn_key(way)} ...>
+  var is_second_finger = false
+
+  // A browser may send no click while another finger is down, so then the touch itself turns the
+  // key.
+  fn touch(event: PointerEvent) {
+    @is_second_finger = event.touch and levers.is_firing
+    if @is_second_finger { game.turn_key(way) }
+  }
+
+  // A click that comes from the keyboard has a count of 0.
+  fn click(event: PointerEvent) {
+    if not @is_second_finger or event.click_count == 0 { game.turn_key(way) }
+  }
+
+  <button
+    type="button"
+    aria-disabled={@lock is not none}
+    on.pointerdown={touch(event)}
+    on.click={click(event)}
+    ...
+  >
     children()
   </button>
 }

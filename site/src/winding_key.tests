@@ -1,8 +1,8 @@
 import test_tabs { BrowserTab, css, wait }
 import ./dial { arc }
 import ./player {
-  attribute, choose_room, counts, fire, open_game, rim, shown_notch, standings, turn, visit_room,
-  visit_winding_key,
+  attribute, choose_room, counts, fire, fire_button, open_game, rim, shown_notch, standings, turn,
+  visit_room, visit_winding_key,
 }
 
 with test_tabs
@@ -262,4 +262,29 @@ test "the reason for a lock doesn't move the buttons below it" {
   fire(tab, after: 0s, hold: 100ms)
   expect shown_lock(tab) == locked_by_light
   expect tab.bounding_box("Hold to hurry").y.is_near(before, 0.1)
+}
+
+test "a finger turns the key by one notch, whatever is holding the lantern open" {
+  set_time_limit(120s)
+  tab = open_game(has_touch: true)
+  choose_room(tab, "The Master Key")
+  wait(1s)
+  tab.finger_down(fire_button, 40.0, 20.0)
+  wait(200ms)
+  tab.finger_down(clockwise, 20.0, 20.0, finger: 2)
+  tab.finger_up(finger: 2)
+  wait(200ms)
+  tab.finger_up()
+  expect shown_notch(tab) == 1 and counts(tab) == [0, 0, 40, 360]
+
+  // Here the browser does send a click.
+  tab.key_down("space")
+  tab.tap(clockwise)
+  tab.key_up("space")
+  expect shown_notch(tab) == 2
+
+  tab.press_in(clockwise, "enter")
+  expect shown_notch(tab) == 3
+  tab.tap(clockwise)
+  expect shown_notch(tab) == 4
 }
