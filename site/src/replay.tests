@@ -101,6 +101,11 @@ test "without a key, the rim keeps the finished attempt's marks throughout the r
 // The number that a text such as "translate(0 10) rotate(90)" ends with.
 fn degrees(transform: Str) -> F64? { transform.cut_last('(').1?.strip_suffix(")")?.to_float() }
 
+fn ends_on_winding_keys_ruby(thread: Str) -> Bool {
+  (x, y) = (thread.cut_last('L').1 else "").cut(' ')
+  ((x.to_float() else 0.0) - 90.0).hypot((y?.to_float() else 0.0) + 240.0).is_near(36.0, 0.1)
+}
+
 test "case 4: the replay shows the brass mirror, its notch and the rim as they were" {
   var visit = visit_winding_key()
   tab = visit.tab
@@ -114,12 +119,7 @@ test "case 4: the replay shows the brass mirror, its notch and the rim as they w
   // Both ribbons' threads end on the ruby. Every third one is drawn.
   drawing = attribute(tab, ".threads", "d")
   threads = drawing.split('M').list()
-  expect threads[1..].size == 2 * 14
-  for thread in threads[1..] {
-    (x, y) = (thread.cut_last('L').1 else "").cut(' ')
-    from_ruby = ((x.to_float() else 0.0) - 90.0).hypot((y?.to_float() else 0.0) + 240.0)
-    expect from_ruby.is_near(36.0, 0.1)
-  }
+  expect threads[1..].size == 2 * 14 and threads[1..].all(ends_on_winding_keys_ruby)
 
   tab.type("Replay", "1028")
   expect degrees(attribute(tab, ".brass", "transform"))?.round_to(1) == 140.6
@@ -142,4 +142,42 @@ test "case 4: the replay shows the brass mirror, its notch and the rim as they w
   // The next attempt starts where the key was left, and not where the replay was.
   tab.click("Try again")
   expect shown_notch(tab) == 4 and standings(tab) == ([], ["3", "4"])
+}
+
+test "the replay shows a turn when it happened, with both ribbons that were in the air" {
+  set_time_limit(120s)
+  var visit = visit_winding_key()
+  tab = visit.tab
+  turn(tab, 3)
+  visit.fire(100, 139)
+  visit.wait_until(450)
+  turn(tab, 1)
+  visit.fire(460, 499)
+  visit.wait_until(879)
+
+  // The first ribbon has 40 bits in the air, and the second has 11 so far.
+  tab.type("Replay", "470")
+  expect degrees(attribute(tab, ".brass", "transform"))?.round_to(1) == 157.6
+  expect shown_notch(tab) == 4 and rim(tab, "traveling") == [arc(460, 471, 374.0)]
+  ribbons = attribute(tab, ".successful .core", "d")
+  expect ribbons.bytes.count(letter => letter == 'M') == 2 and beads(tab, ".successful") == 51
+
+  // The first ribbon lands while the key is on notch 4.
+  tab.type("Replay", "524")
+  expect standings(tab) == (["4"], ["3"]) and tab.count(css(".mark-collected")) == 0
+
+  for (tick, notch) in [(450, 4), (449, 3)] {
+    tab.type("Replay", "{tick}")
+    expect shown_notch(tab) == notch and beads(tab, ".successful") == 40
+  }
+
+  tab.type("Replay", "330")
+  expect degrees(attribute(tab, ".brass", "transform"))?.round_to(1) == 146.9
+  expect shown_notch(tab) == 3
+
+  tab.type("Replay", "879")
+  drawing = attribute(tab, ".threads", "d")
+  threads = drawing.split('M').list()
+  expect threads[1..].size == 2 * 14 and threads[1..].all(ends_on_winding_keys_ruby)
+  expect tab.count(css(".wasted .ash")) == 0
 }

@@ -288,3 +288,19 @@ test "a finger turns the key by one notch, whatever is holding the lantern open"
   tab.tap(clockwise)
   expect shown_notch(tab) == 4
 }
+
+test "starting over keeps the marks of light that landed after the key had moved on" {
+  var visit = visit_winding_key()
+  tab = visit.tab
+  turn(tab, 3)
+  visit.fire(100, 139)
+  visit.wait_until(450)
+  turn(tab, 1)
+  visit.fire(460, 499)
+
+  // Only the first 13 bits have landed.
+  visit.start_over()
+  expect shown_notch(tab) == 4 and tab.count(css(".mark")) == 0 and standings(tab) == ([], ["3"])
+  turn(tab, -1)
+  expect rim(tab, "collected") == [arc(100, 113, 374.0)] and tab.count(css(".mark")) == 1
+}
