@@ -1,10 +1,10 @@
 // One try at a room, from a full lantern until the last bit has come to rest.
-import ./clockwork { Notch, notch_count }
+import ./clockwork { Mirror, Notch, notch_count }
 import ./contact { touches }
 import ./ledger { Bit, Tally }
 import ./room { Room }
 import ./tested_room { TestedRoom, spool }
-import ./thread { follow, horizon }
+import ./thread { follow, horizon, visits_are_right }
 
 // From the tick `at` on, the key was on this notch.
 data Turn { at: Int, notch: Notch }
@@ -19,6 +19,14 @@ pub type Lock = ruby_full | lantern_empty | light_bound_for_brass
 fn is_bound_for_brass(bit: Bit, room: Room, tick: Int) -> Bool {
   bit.state_at(tick) == :traveling
     and room.mirrors.any(it => it.is_brass and bit.thread.visits(it.sweep(), F64(tick)))
+}
+
+proof fn done_for_good(bit: Bit, room: Room, now: Int, later: Int) {
+  require bit.fired_at <= now <= later
+
+  claim if is_bound_for_brass(bit, room, later) { is_bound_for_brass(bit, room, now) }
+
+  prove F64(now) <= F64(later)
 }
 
 pub type Attempt {
@@ -36,6 +44,9 @@ pub type Attempt {
   // Each bit takes the path that belongs to this room and to its own notch and firing time.
   claim every bit in @bits {
     identical(bit.thread, follow(@place.room.on_notch(bit.notch), bit.fired_at))
+  }
+  claim every bit in @bits {
+    if bit.fired_at <= horizon { bit.thread.is_in_range(bit.fired_at) }
   }
   // The key is on a bit's notch until that bit is done with the brass, in play and in the replay.
   claim every bit in @bits {
@@ -133,6 +144,47 @@ pub fn Attempt.lock(self) -> Lock? {
   none
 }
 
+// Whenever the key is off a traveling bit's notch, in play or in the replay, that bit will never
+// again be within the brass mirror's reach. So no turn can put the glass in its way, or take it
+// out.
+pub proof fn turns_leave_light_alone(attempt: Attempt, bit: Bit, brass: Mirror, tick: Int) {
+  require is_in_flight(attempt, bit, brass, tick)
+
+  claim if attempt.notch_at(tick) != bit.notch { bit.thread.keeps_out_of(brass.sweep(), F64(tick)) }
+
+  visits_are_right(bit.thread, bit.fired_at, brass.sweep(), F64(tick))
+}
+
+spec fn is_in_flight(attempt: Attempt, bit: Bit, brass: Mirror, tick: Int) -> Bool {
+  (any own in attempt.bits { identical(own, bit) })
+    and (any own in attempt.place.room.mirrors { identical(own, brass) })
+    and brass.is_brass
+    and bit.fired_at <= horizon
+    and bit.state_at(tick) == :traveling
+}
+
+// When light locks the key, some of it is still traveling, and does get to the brass mirror's
+// reach.
+pub proof fn no_false_lock(attempt: Attempt) {
+  require attempt.now <= horizon, attempt.lock() == Lock.light_bound_for_brass
+
+  claim any bit in attempt.bits {
+    bit.state_at(attempt.now) == :traveling and any mirror in attempt.place.room.mirrors {
+      mirror.is_brass and bit.thread.will_touch(mirror.sweep(), F64(attempt.now))
+    }
+  }
+
+  prove every bit in attempt.bits {
+    every mirror in attempt.place.room.mirrors {
+      if bit.thread.visits(mirror.sweep(), F64(attempt.now)) {
+        bit.thread.will_touch(mirror.sweep(), F64(attempt.now))
+      }
+    }
+  } by {
+    visits_are_right(bit.thread, bit.fired_at, mirror.sweep(), F64(attempt.now))
+  }
+}
+
 // Turns the key by a notch, if there is one and it isn't locked.
 pub fn Attempt.turn_key(edit self, way: Way) {
   spec is_free = old @place.room.has_key() and old @lock() is none
@@ -147,6 +199,14 @@ pub fn Attempt.turn_key(edit self, way: Way) {
   }
 
   if not @place.room.has_key() or @lock() is not none { return }
+  prove every bit in @bits {
+    every tick: Int {
+      if @now <= tick { not is_bound_for_brass(bit, @place.room, tick) }
+    }
+  } by {
+    done_for_good(bit, @place.room, @now, tick)
+  }
+
   step = if way == :clockwise { 1 } else { -1 }
   @turns.push(Turn { at: @now, notch: (@notch() + step).floor_mod(notch_count) })
 }

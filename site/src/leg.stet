@@ -85,9 +85,42 @@ pub proof fn times_are_right(leg: Leg, circle: Circle, last: F64) {
   }
 }
 
+// Light that visits a circle does touch it, and light that doesn't stays out of it.
+pub proof fn visit_is_right(leg: Leg, circle: Circle, from: F64, until: F64, last: F64) {
+  require leg.is_in_range(last), until <= last, from.is_finite()
+
+  claim if leg.visits(circle, from, until) { leg.will_touch(circle, from, until) }
+  claim every time: F64 {
+    if not leg.visits(circle, from, until) and leg.time <= time and from <= time <= until {
+      stays_out(leg.position_at(time), circle)
+    }
+  }
+
+  time_is_right(leg, circle, leg.time)
+  if leg.visits(circle, from, until) and leg.times_inside(circle) is some((enters, _)) {
+    time_is_right(leg, circle, max(enters, from))
+  }
+
+  prove every time: F64 {
+    if not leg.visits(circle, from, until) and leg.time <= time and from <= time <= until {
+      stays_out(leg.position_at(time), circle)
+    }
+  } by {
+    time_is_right(leg, circle, time)
+  }
+}
+
+pub spec fn Leg.will_touch(self, circle: Circle, from: F64, until: F64) -> Bool {
+  any time: F64 {
+    @time <= time and from <= time <= until and touches(@position_at(time), circle)
+  }
+}
+
 spec fn Leg.agrees(self, circle: Circle, enters: F64, leaves: F64, time: F64) -> Bool {
   (if enters <= time <= leaves { touches(@position_at(time), circle) })
-    and (if @time < time <= enters or leaves <= time { stays_out(@position_at(time), circle) })
+    and (if time < enters or @time < time <= enters or leaves <= time {
+      stays_out(@position_at(time), circle)
+    })
 }
 
 proof fn time_is_right(leg: Leg, circle: Circle, time: F64) {

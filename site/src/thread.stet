@@ -4,7 +4,7 @@ import ./arrival { first_arrival, is_on_glass, keeps_its_side }
 import ./clockwork { ticks_per_second }
 import ./contact { stays_out, touches, touching_is_near }
 import ./geometry { Circle, Vector, direction, obeys_law_of_reflection, reflect }
-import ./leg { Leg, times_are_right }
+import ./leg { Leg, times_are_right, visit_is_right }
 import ./room { Room, wall }
 
 // Light that's caught between mirrors fades at this age, so that every attempt ends.
@@ -33,15 +33,69 @@ pub fn Thread.end(self) -> Vector {
 }
 
 // When the light leaves this leg, by a bounce or by coming to its end.
-pub fn Thread.leg_ends_at(self, index: Int) -> F64 { @legs.get(index + 1)?.time else @ends_at }
+pub fn Thread.leg_ends_at(self, index: Int) -> F64 {
+  claim if 0 <= index < @legs.size - 1 { identical(result, @legs[index + 1].time) }
+  claim if index == @legs.size - 1 { identical(result, @ends_at) }
+
+  @legs.get(index + 1)?.time else @ends_at
+}
 
 // Whether the light is in the circle at the time `from`, or at any later one.
 pub fn Thread.visits(self, circle: Circle, from: F64) -> Bool {
+  claim result == (any i, leg in @legs { leg.visits(circle, from, @leg_ends_at(i)) })
+
   for i, leg in @legs {
     if leg.visits(circle, from, @leg_ends_at(i)) { return true }
   }
 
   false
+}
+
+// From this time until it ends, the light never goes into the circle.
+pub spec fn Thread.keeps_out_of(self, circle: Circle, from: F64) -> Bool {
+  every time: F64 {
+    if from <= time <= @ends_at { stays_out(@position_at(time), circle) }
+  }
+}
+
+pub spec fn Thread.will_touch(self, circle: Circle, from: F64) -> Bool {
+  any i, leg in @legs { leg.will_touch(circle, from, @leg_ends_at(i)) }
+}
+
+spec fn are_in_range(legs: [Leg], last: F64) -> Bool {
+  opaque
+  every leg in legs { leg.is_in_range(last) }
+}
+
+// It runs from its firing for at most twenty seconds, at times for which rounding is bounded.
+pub spec fn Thread.is_in_range(self, fired_at: Int) -> Bool {
+  last = F64(fired_at) + 2000.0
+  @legs.size > 0
+    and @legs[0].time == F64(fired_at)
+    and are_in_range(@legs, last)
+    and @ends_at <= last
+}
+
+// Light that visits a circle does get to it, and light that doesn't is done with it.
+pub proof fn visits_are_right(thread: Thread, fired_at: Int, circle: Circle, from: F64) {
+  require thread.is_in_range(fired_at), F64(fired_at) <= from, from.is_finite()
+
+  claim if thread.visits(circle, from) { thread.will_touch(circle, from) }
+  claim if not thread.visits(circle, from) { thread.keeps_out_of(circle, from) }
+
+  prove every i, leg in thread.legs {
+    if leg.visits(circle, from, thread.leg_ends_at(i)) {
+      leg.will_touch(circle, from, thread.leg_ends_at(i))
+    } else {
+      every time: F64 {
+        if leg.time <= time and from <= time <= thread.leg_ends_at(i) {
+          stays_out(leg.position_at(time), circle)
+        }
+      }
+    }
+  } by {
+    visit_is_right(leg, circle, from, thread.leg_ends_at(i), F64(fired_at) + 2000.0)
+  }
 }
 
 // `after` begins where `before` has got to, and is turned by the mirror as it lies at that instant.
@@ -115,6 +169,7 @@ pub fn follow(room: Room, fired_at: Int) -> Thread {
       and misses_glass(room, last, result.ends_at)
   }
 
+  claim if is_in_range { result.is_in_range(fired_at) }
   claim if is_in_range and result.ending == :ruby { touches(result.end(), room.ruby) }
 
   fades_at = F64(fired_at) + lifetime
@@ -124,6 +179,7 @@ pub fn follow(room: Room, fired_at: Int) -> Thread {
     invariant every i in 1..legs.size { is_reflection(room, legs[i - 1], legs[i]) }
     invariant if is_in_range { legs[legs.size - 1].is_in_range(fades_at) }
     invariant if is_in_range { are_arrivals(room, legs) }
+    invariant if is_in_range { are_in_range(legs, fades_at) }
 
     leg = legs[legs.size - 1]
     (ends_at, ending) = first_stop(room, leg, fades_at)
