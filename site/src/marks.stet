@@ -8,6 +8,21 @@ import ./ledger { Bit, State }
 // round.
 pub data Mark { from: Int, to: Int, state: State, notch: Notch = 0 }
 
+// The mark is for the bits from `first` on, each fired a tick after the last. They all have its
+// state, and were all fired on its notch.
+spec fn is_run(mark: Mark, bits: [Bit], first: Int, now: Int) -> Bool {
+  end = first + mark.to - mark.from
+  0 <= first < end <= bits.size
+    and bits[first].fired_at % 1200 == mark.from
+    and every i in first..end {
+      bits[i].fired_at == bits[first].fired_at + i - first
+        and bits[i].notch == mark.notch
+        and bits[i].state_at(now) == mark.state
+    }
+}
+
+spec fn length(marks: [Mark]) -> Int { marks.sum(mark => mark.to - mark.from) }
+
 pub fn marks(bits: [Bit], now: Int) -> List<Mark> {
   // No bit is marked on another notch, or with another's fate.
   claim every mark in result {
@@ -18,8 +33,15 @@ pub fn marks(bits: [Bit], now: Int) -> List<Mark> {
     }
   }
 
+  // Each mark takes up where the one before it left off, until every bit that's been fired has one.
+  claim every i, mark in result { is_run(mark, bits, length(result[..i]), now) }
+  claim length(result) == bits.size or bits[length(result)].fired_at > now
+
   var found = List<Mark>()
   for i, bit in bits {
+    invariant length(found) == i
+    invariant every j, mark in found { is_run(mark, bits, length(found[..j]), now) }
+
     state = bit.state_at(now)
     if state == :unfired { break }
     is_alike = found.last() is some(last) and last.state == state and last.notch == bit.notch
@@ -37,6 +59,11 @@ pub fn marks(bits: [Bit], now: Int) -> List<Mark> {
 pub type Standing = untried | tried | gold
 
 pub fn standing(marks: [Mark], notch: Notch) -> Standing {
+  // Only a notch's own marks count for it.
+  claim (result == :untried) == (every mark in marks { mark.notch != notch })
+  claim (result == :gold)
+    == (any mark in marks { mark.notch == notch and mark.state == :collected })
+
   own = marks.filter(mark => mark.notch == notch)
   if own.is_empty() { return :untried }
   if own.any(mark => mark.state == :collected) { :gold } else { :tried }
