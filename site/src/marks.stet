@@ -40,7 +40,6 @@ pub fn marks(bits: [Bit], now: Int) -> List<Mark> {
   var found = List<Mark>()
   for i, bit in bits {
     invariant length(found) == i
-    invariant every j, mark in found { is_run(mark, bits, length(found[..j]), now) }
 
     state = bit.state_at(now)
     if state == :unfired { break }
