@@ -40,7 +40,8 @@ Six rooms have one brass mirror, which you set with a key. Work out where the li
   mirrors, until that light has left the mirror's ring for the last time. It's also locked once the
   lantern is empty or the ruby is full. The page says which, and a press is then ignored.
 - **Otherwise it's free,** even while the lantern is open. You can turn it and fire on the new notch
-  while an earlier ribbon is still in the air.
+  while an earlier ribbon is still in the air. On a touch screen, one finger can turn it while
+  another fires.
 - **Each notch has its own marks,** and the rim shows the present notch's. A mark belongs to the
   notch on which its light was fired, wherever the key is when it lands. In the row of notches, one
   that has any mark is gray, or gold if it has a gold one. Starting over keeps the notch and the
@@ -56,7 +57,7 @@ Six rooms have one brass mirror, which you set with a key. Work out where the li
 ## The rules that it keeps
 
 The proofs are about calls that return. Those marked † allow 0.01 units for rounding, in a watch
-that's 720 wide, and cover light that's fired in an attempt's first 115 days, by the game's clock.
+that's 720 wide, and cover an attempt's first 115 days, by the game's clock.
 
 **Each bit of light reflects from the mirror's angle at the instant it arrives.**
 
@@ -65,7 +66,9 @@ that's 720 wide, and cover light that's fired in an attempt's first 115 days, by
   and reverses the motion across it, to within 1e-9, however many bounces came before. Every bit in
   an attempt follows the path for the tick and the notch at which it was fired (attempt.stet).
 - Proved (room.stet, attempt.stet): a notch adds 15° to the brass mirror and changes nothing else.
-  The key is on a bit's notch at every tick at which that bit is traveling.
+- Proved† (attempt.stet): if the key is off a traveling bit's notch at any tick, in play or in the
+  replay, that bit is outside the brass mirror's ring from then until it lands. So light only ever
+  meets the brass on the notch that it was fired on.
 - Proved† (thread.stet): each bounce is later than the last, and is on the glass. That is, the light
   is within the mirror's reach, is still on the side that it came in on, and would have changed
   sides within a millionth of a second. Light that crosses a mirror's sweep without bouncing leaves
@@ -83,12 +86,17 @@ that's 720 wide, and cover light that's fired in an attempt's first 115 days, by
 **Turning the key never changes the path or the fate of light that has already been fired.**
 
 - Proved (attempt.stet): a turn leaves every bit, the clock and the notch at each earlier tick as
-  they were. In a room with a key, a press moves it by one notch just when no light is
-  traveling and the lantern can still fire. Any other press changes nothing, and time alone never
-  moves the key. The reason that's given for a lock is true.
-- Proved (marks.stet): each mark begins at a bit that has the mark's notch and state.
-- Only tested: that the rest of a mark agrees with its bits, which notches count as tried or gold,
-  and that the rim, the hint and the replay draw the right notch.
+  they were. In a room with a key, a press moves it by one notch just when it isn't locked. Any
+  other press changes nothing, and time alone never moves the key.
+- Proved (attempt.stet): the key is locked whenever the ruby is full or the lantern is empty, and
+  neither is given as the reason unless it's so. Otherwise it's free whenever no light is traveling.
+- Proved† (attempt.stet, thread.stet): when light locks the key, some traveling bit is in the brass
+  mirror's ring or does get there later.
+- Proved (marks.stet): every bit that has been fired is in just one mark, which has that bit's
+  firing time, its state and the notch that it was fired on. A notch is tried just when it has a
+  mark of its own, and gold just when one of those is.
+- Only tested: the words that the page has for each lock, that starting over keeps the marks, and
+  that the rim, the row of notches, the hint and the replay draw the right notch.
 
 **Every bit is counted once, as traveling, lost or collected.**
 
