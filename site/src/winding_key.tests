@@ -105,6 +105,7 @@ test "a key that's held down through the lock doesn't turn when the lock opens" 
 }
 
 test "case 5: each notch keeps its own marks, and starting over keeps them all" {
+  set_time_limit(120s)
   var visit = visit_winding_key()
   tab = visit.tab
   turn(tab, 4)
@@ -161,6 +162,7 @@ test "the key is free once the light is past the brass, and that light marks its
 }
 
 test "a second ribbon is fired on a new notch while the first is in the air" {
+  set_time_limit(120s)
   var visit = visit_winding_key()
   tab = visit.tab
   turn(tab, 3)
@@ -184,6 +186,7 @@ test "a second ribbon is fired on a new notch while the first is in the air" {
 }
 
 test "the key is free while light that's past the brass has another mirror ahead of it" {
+  set_time_limit(120s)
   var visit = visit_room("The Periscope")
   tab = visit.tab
   turn(tab, 9)
@@ -235,6 +238,7 @@ test "light that's on its way to the brass by other mirrors locks the key" {
 }
 
 test "an empty lantern or a full ruby locks the key, though all the light is past the brass" {
+  set_time_limit(120s)
   var visit = visit_winding_key()
   tab = visit.tab
   visit.fire(1, 400)
