@@ -56,85 +56,87 @@ Six rooms have one brass mirror, which you set with a key. Work out where the li
 
 ## The rules that it keeps
 
-The proofs are about calls that return. Those marked † allow 0.01 units for rounding, in a watch
-that's 720 wide, and cover an attempt's first 115 days, by the game's clock.
+The proofs cover the game's rules, and not the page around them. **The controls, the saving, and all
+that the page draws, says and plays are only tested,** and REVIEWS.md lists bugs that were found in
+the controls. No proof rules out a crash or a hang. Those marked † allow 0.01 units for rounding, in
+a watch that's 720 wide, and cover an attempt's first 115 days, by the game's clock.
+
+A tick is a hundredth of a second, and a round is the clockwork's twelve seconds. A mirror's ring is
+the circle that its glass turns in.
 
 **Each bit of light reflects from the mirror's angle at the instant it arrives.**
 
-- Proved (thread.stet): light starts at the lantern, along its aim. Every bounce starts where the
-  light has got to, and uses that mirror's angle at that time. It keeps the motion along the glass
-  and reverses the motion across it, to within 1e-9, however many bounces came before. Every bit in
-  an attempt follows the path for the tick and the notch at which it was fired (attempt.stet).
-- Proved (room.stet, attempt.stet): a notch adds 15° to the brass mirror and changes nothing else.
-- Proved† (attempt.stet): if the key is off a traveling bit's notch at any tick, in play or in the
-  replay, that bit is outside the brass mirror's ring from then until it lands. So light only ever
-  meets the brass on the notch that it was fired on.
-- Proved† (thread.stet): each bounce is later than the last, and is on the glass. That is, the light
-  is within the mirror's reach, is still on the side that it came in on, and would have changed
-  sides within a millionth of a second. Light that crosses a mirror's sweep without bouncing leaves
-  on the side that it came in on. After a bounce, that's the side that it's on a millionth of a
-  second later.
-- Checked on every call: that the sine and cosine of a lantern's or a bounce's angle make a
-  direction of length 1.
-- Only tested: that light never goes through the glass and back again unnoticed, or through it just
-  before fading. A slow model (model.tests) creeps along the path for every tick of a round in rooms
-  1 to 46, on every notch, and for samples of later rooms. The search doesn't look for a graze
-  that's over within a millionth of a second, or for a bounce that soon after another. The mirrors'
-  motions, the light's speed, where the lantern stands and which way an angle points are only tested
-  too.
+- Proved (thread.stet, attempt.stet): a bit leaves the lantern along its aim, at the tick and on the
+  notch at which it was fired. Each bounce starts where the light has got to, and obeys the law of
+  reflection, to within 1e-9, for the mirror's angle at that instant.
+- Proved (room.stet): a notch adds 15° to the brass mirror and changes nothing else.
+- Proved† (thread.stet): each bounce is later than the last, and is on the glass, to within a
+  millionth of a second. Light that crosses a ring without bouncing leaves on the side of the glass
+  that it came in on.
+- Checked on every call: that a lantern's or a bounce's angle gives a direction of length 1.
+- Only tested: how the mirrors move, the light's speed, where the lantern stands and which way an
+  angle points.
+- Only tested: that light never slips through the glass and back again, or through it just before
+  fading. A slow model (model.tests) follows every firing time of a round in rooms 1 to 46, on every
+  notch, and samples of later rooms. The game doesn't look for a graze that's over within a
+  millionth of a second, or for a bounce that soon after another.
 
 **Turning the key never changes the path or the fate of light that has already been fired.**
 
-- Proved (attempt.stet): a turn leaves every bit, the clock and the notch at each earlier tick as
-  they were. In a room with a key, a press moves it by one notch just when it isn't locked. Any
-  other press changes nothing, and time alone never moves the key.
-- Proved (attempt.stet): the key is locked whenever the ruby is full or the lantern is empty, and
-  neither is given as the reason unless it's so. Otherwise it's free whenever no light is traveling.
-- Proved† (attempt.stet, thread.stet): when light locks the key, some traveling bit is in the brass
-  mirror's ring or does get there later.
-- Proved (marks.stet): every bit that has been fired is in just one mark, which has that bit's
-  firing time, its state and the notch that it was fired on. A notch is tried just when it has a
-  mark of its own, and gold just when one of those is.
-- Only tested: the words that the page has for each lock, that starting over keeps the marks, and
-  that the rim, the row of notches, the hint and the replay draw the right notch.
+- Proved (attempt.stet): a turn changes no bit, takes no time, and doesn't change where the key was
+  earlier.
+- Proved† (attempt.stet): the key leaves a traveling bit's notch only once that bit is out of the
+  brass mirror's ring for good. So light only meets the brass on the notch that it was fired on.
+- Proved (attempt.stet): a turn moves a free key by one notch, and does nothing to a locked one. The
+  key never moves by itself. That each press makes just one turn isn't proved, and doesn't always
+  hold (see REVIEWS.md).
+- Proved (attempt.stet): a full ruby or an empty lantern always locks the key, and neither is given
+  as the reason unless it's so.
+- Proved† (attempt.stet): otherwise the key is locked only while some traveling bit is in the brass
+  mirror's ring, or will get there.
+- Proved (marks.stet): each bit of the present attempt is in just one mark, which has its firing
+  time, its notch, and whether it's traveling, lost or collected. A notch counts as tried only by
+  its own marks, and as gold just when one of them is gold.
+- Only tested: that starting over keeps the marks.
 
 **Every bit is counted once, as traveling, lost or collected.**
 
 - Proved (ledger.stet, attempt.stet): at every tick, the three counts add up to the bits that have
   been fired, and with those still in the lantern they make 400. A bit that's lost or collected
-  stays so. An open lantern fires just when it has light left and the ruby isn't full. An attempt is
-  over just when no light is traveling and no more can be fired. The waste and the grade are as
-  they're given below.
+  stays so. The waste and the grade are as they're given below.
+- Proved (attempt.stet): an open lantern fires just when it has light left and the ruby isn't full.
+  An attempt is over just when no light is traveling and no more can be fired.
 - Proved† (thread.stet, ledger.stet, attempt.stet): a bit travels until its path ends, rounded up to
-  a tick, which is within twenty seconds. A collected bit ends touching the ruby. A lost one ends on
+  a tick, and for twenty seconds at most. A collected bit ends touching the ruby. A lost one ends on
   an onyx or the wall, or fades at twenty seconds. No light passes through the ruby or an onyx.
-- Only tested: that light stays inside the wall, and that following it comes to an end.
+- Only tested: that light stays inside the wall.
 
 **A room is used only after a tested firing, on a tested notch if it has a key, fills the ruby.**
 
-- This is checked each time that a room is opened, by following every bit of its firing.
-- Proved (tested_room.stet): a room passes just when that firing is one hold that the lantern can
-  supply, is long enough to fill the ruby, and has only bits that would be collected on that notch.
-  Each of their paths ends touching the ruby†. An attempt can't be made in a room that hasn't
-  passed.
+- Checked each time that a room is opened, by following every bit of its firing.
+- Proved (tested_room.stet): a room passes just when its firing is one hold that the lantern can
+  supply, is long enough to fill the ruby, and loses no light on that notch. Each of those bits ends
+  touching the ruby†. A room that hasn't passed can't be played.
 - Only tested: that rooms 1 to 46 and samples of later ones do pass, that playing the firings of the
-  first 30 wastes nothing, and which notches reach the ruby, at every tick of a round. The search
-  for a dream gives up after 200,000 sketches, and that room then couldn't be opened. None of the
-  first 10,000 dreams takes more than 1,500.
+  first 30 wastes nothing, and which notches reach the ruby.
+- The search for a dream gives up after 200,000 sketches, and that room then couldn't be opened. In
+  a check by hand, none of the first 10,000 dreams took more than 1,500.
 
 **The replay, the rim and the saved bests agree with what happened.**
 
-- Proved (reel.stet): the replay is given every bit that was collected, as many wasted bits as were
-  lost, and none in the wrong group. For each collected bit it's given a thread to draw: the bit's
-  own, or one that was fired at most two ticks earlier and met the same mirrors.
-- Proved (attempt.stet, progress.stet): a ruby has a score once it's full. That never changes, and
-  is the waste that the attempt ends with. Recording a result keeps the lesser waste for that room,
-  and leaves the other rooms' bests alone. The first twelve rooms and the dreams read their bests
-  from where they were saved before there was a key, and a room with a key inherits none of those.
-- Only tested: that a full ruby is recorded at once (after every event and frame of the page tests),
-  that a mark on the rim holds in later rounds, that the dreams keep their layouts, all that the
-  page draws, its controls, and the saving itself. The tests check which notes are played, but not
-  how they sound.
+- Proved (reel.stet): the replay holds every bit that was collected and as many wasted bits as were
+  lost, with none in the wrong group. Each collected bit gets a gold thread. That's its own, or that
+  of a bit that was fired at most two ticks earlier and met the same mirrors.
+- Proved (attempt.stet): a ruby's score is fixed as it fills, and is the waste that the attempt ends
+  with.
+- Proved (progress.stet): recording a score keeps the lesser waste for that room, and leaves the
+  other rooms' bests alone. Bests from before there was a key stay with their rooms and dreams, and
+  no room with a key inherits one.
+- Only tested: which moments the replay plays. It starts just before the first bit, and skips long
+  waits along with any turns in them.
+- Only tested: that a full ruby is recorded at once, that a mark on the rim holds in later rounds,
+  and that the dreams keep their layouts. The tests check which notes are played, but not how they
+  sound.
 
 ## Where the brief was silent
 
