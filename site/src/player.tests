@@ -15,6 +15,23 @@ pub fn open_game(has_touch: Bool = false) -> BrowserTab {
   tab
 }
 
+// Each frame is one tick.
+pub fn open_screen(width: Int, height: Int, has_touch: Bool = true) -> BrowserTab {
+  tab = open_game(has_touch)
+  tab.resize(width, height)
+  tab.set_frame_rate(100)
+  tab
+}
+
+// Fires at ticks 301 to 380 and waits for the verdict. From then on, each frame is one tick.
+pub fn fill_first_room(tab: BrowserTab) {
+  tab.set_frame_rate(5)
+  fire(tab, after: 3s, hold: 800ms)
+  wait(4s)
+  expect tab.texts(css("h3")) == ["Flawless"]
+  tab.set_frame_rate(100)
+}
+
 pub fn fire(tab: BrowserTab, after: Duration, hold: Duration) {
   wait(after)
   tab.key_down("space")
@@ -34,6 +51,49 @@ pub fn attribute(tab: BrowserTab, selector: Str, name: Str) -> Text {
 pub fn choose_room(tab: BrowserTab, title: Str) {
   tab.click("Rooms")
   tab.click(css(".tray button span", text: title))
+}
+
+// A place on the screen, which stays put when the page scrolls or changes under it.
+pub data Spot { x: F64, y: F64 }
+
+pub fn middle(tab: BrowserTab, target: Str) -> Spot {
+  box = tab.bounding_box(target)
+  Spot { x: box.x + box.width / 2.0, y: box.y + box.height / 2.0 }
+}
+
+pub type Pointer = mouse | finger(Int)
+
+pub fn put_down(tab: BrowserTab, pointer: Pointer, spot: Spot) {
+  front = css(if tab.count(css("dialog")) > 0 { "dialog" } else { "html" })
+  box = tab.bounding_box(front)
+  (x, y) = (spot.x - box.x, spot.y - box.y)
+  match pointer {
+    :finger(finger) => tab.finger_down(front, x, y, finger)
+    :mouse => {
+      tab.point_at(front, x, y)
+      tab.pointer_down()
+    }
+  }
+}
+
+pub fn lift(tab: BrowserTab, pointer: Pointer) {
+  match pointer {
+    :finger(finger) => tab.finger_up(finger)
+    :mouse => tab.pointer_up()
+  }
+}
+
+pub fn press(tab: BrowserTab, pointer: Pointer, spot: Spot, hold: Duration = 60ms) {
+  put_down(tab, pointer, spot)
+  wait(hold)
+  lift(tab, pointer)
+}
+
+pub fn double_press(tab: BrowserTab, pointer: Pointer, target: Str, second_hold: Duration = 60ms) {
+  spot = middle(tab, target)
+  press(tab, pointer, spot)
+  wait(100ms)
+  press(tab, pointer, spot, hold: second_hold)
 }
 
 // Reloads with these bests in the first rooms, as they were saved when Dream No. 1 was room 13.
