@@ -15,21 +15,19 @@ pub fn open_game(has_touch: Bool = false) -> BrowserTab {
   tab
 }
 
-// Each frame is one tick.
 pub fn open_screen(width: Int, height: Int, has_touch: Bool = true) -> BrowserTab {
   tab = open_game(has_touch)
   tab.resize(width, height)
-  tab.set_frame_rate(100)
   tab
 }
 
-// Fires at ticks 301 to 380 and waits for the verdict. From then on, each frame is one tick.
+// Fires at ticks 301 to 380 and waits for the verdict.
 pub fn fill_first_room(tab: BrowserTab) {
   tab.set_frame_rate(5)
   fire(tab, after: 3s, hold: 800ms)
   wait(4s)
   expect tab.texts(css("h3")) == ["Flawless"]
-  tab.set_frame_rate(100)
+  tab.set_frame_rate(10)
 }
 
 pub fn fire(tab: BrowserTab, after: Duration, hold: Duration) {
@@ -48,9 +46,10 @@ pub fn attribute(tab: BrowserTab, selector: Str, name: Str) -> Text {
   tab.attribute(css(selector), name) else panic("{selector} has no {name}")
 }
 
+// This uses a key, since two clicks in no time would be a double click, and need Chromium.
 pub fn choose_room(tab: BrowserTab, title: Str) {
   tab.click("Rooms")
-  tab.click(css(".tray button span", text: title))
+  tab.press_in(css(".tray button", text: title), "enter")
 }
 
 // A place on the screen, which stays put when the page scrolls or changes under it.

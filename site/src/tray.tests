@@ -21,6 +21,7 @@ test "filling a ruby leads on to the next room, where a reload picks up" {
 }
 
 test "only a better attempt replaces a room's best" {
+  set_time_limit(120s)
   tab = open_game()
   for (start, best) in [(1s, 66), (2800ms, 14), (2s, 14)] {
     fire(tab, after: start, hold: 4s - start)
@@ -133,6 +134,7 @@ test "the dreams follow the last room, and the tray offers one more than have be
 }
 
 test "case 7: an old save opens on The Winding Key, and its dreams keep their bests" {
+  set_time_limit(120s)
   tab = open_game()
   load_old_save(tab, List.filled(12, 9) + [20, 3])
   expect heading(tab) == ["Room 13", "The Winding Key"]

@@ -47,6 +47,7 @@ test "starting over refills the lantern, turns back the hand and keeps the settl
   fire(tab, after: 2500ms, hold: 800ms)
   fire(tab, after: 6s, hold: 500ms)
   tab.click("Start over")
+  wait(500ms)
   tab.click("Start over")
   expect counts(tab) == [0, 0, 0, 400] and attribute(tab, ".core", "d") == ""
   expect attribute(tab, ".hand", "transform").ends_with("rotate(-90.00)")
