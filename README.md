@@ -28,6 +28,13 @@ It's written in Stet, whose pages are experimental. It has been tried only in Ch
    locks the key. A turn could put the glass in its way, and it would then have to change its path
    or go through the mirror, which the rules below forbid.
 
+## Presses
+
+- **A double tap counts once.** After a tap or click on "Next room", "Try again", "Start over" or a
+  room in the tray, a press that begins within 0.4 seconds and 40 pixels of it on the screen does
+  nothing, however long it's held. Keys, and presses elsewhere, work at once. The same goes for the
+  button that closes the tray or the help, since the watch can be behind it.
+
 ## The winding key
 
 Six rooms have one brass mirror, which you set with a key. Work out where the light should go first.

@@ -7,6 +7,7 @@ import ./gauges { Gauges }
 import ./help { Help, Shortcut }
 import ./levers
 import ./loupe
+import ./presses { Button }
 import ./replay { Scrubber }
 import ./sound { SoundButton }
 import ./tray { RoomHeading, Tray }
@@ -84,10 +85,10 @@ view Page() {
         <Controls/>
       }
       <nav class="tools">
-        <button class="quiet" on.click={show(:tray)}><Icon name={icons.gem}/>"Rooms"</button>
-        <button class="quiet" on.click={show(:help)}>
+        <Button class="quiet" on.press={show(:tray)}><Icon name={icons.gem}/>"Rooms"</Button>
+        <Button class="quiet" on.press={show(:help)}>
           <Icon name={icons.book_open}/>"How to play"
-        </button>
+        </Button>
         <SoundButton class="quiet"/>
       </nav>
     </div>

@@ -3,6 +3,7 @@ import icons { Icon }
 import ./game
 import ./levers { HoldButton }
 import ./loupe { LoupeButton }
+import ./presses { Button }
 import ./winding_key { WindingKey }
 
 pub view Controls() {
@@ -26,7 +27,9 @@ pub view Controls() {
     <HoldButton lever={:hurry} aria-pressed={game.is_hurrying}>
       <Icon name={icons.fast_forward}/>"Hold to hurry"
     </HoldButton>
-    <button on.click={game.start_over()}><Icon name={icons.rotate_ccw}/>"Start over"</button>
+    <Button shields on.press={game.start_over()}>
+      <Icon name={icons.rotate_ccw}/>"Start over"
+    </Button>
     <LoupeButton/>
   </div>
   <p class="tip">

@@ -3,6 +3,7 @@ import widgets/dialog
 import widgets/shortcuts { Command }
 import ./attempt { Way }
 import ./ledger { Grade }
+import ./presses { Button }
 
 pub type Shortcut = turn(Way) | start_over | hint | tray | help
 
@@ -19,7 +20,7 @@ pub view Help(on.close) {
   <dialog.Dialog aria-label="The jeweler's dream" on.close={on.close()}>
     <header>
       <h2>"The jeweler's dream"</h2>
-      <button aria-label="Close" on.click={on.close()}><Icon name={icons.x}/></button>
+      <Button shields aria-label="Close" on.press={on.close()}><Icon name={icons.x}/></Button>
     </header>
     <p>
       <b>"Light crawls here. "</b>

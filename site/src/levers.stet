@@ -1,4 +1,5 @@
 // The controls that work for as long as they're held.
+import ./presses
 
 pub type Lever = fire | hurry
 
@@ -15,7 +16,7 @@ fn grip_of(event: PointerEvent) -> Grip? {
 }
 
 pub fn press(event: PointerEvent, lever: Lever) {
-  if grip_of(event) is some(grip) { @grips[grip] = lever }
+  if grip_of(event) is some(grip) and not presses.is_double(event) { @grips[grip] = lever }
 }
 
 // A key's repeats don't count, so one that's still down from the last attempt won't fire in the

@@ -3,6 +3,7 @@
 import icons { Icon }
 import ./dial { arc }
 import ./game
+import ./presses { Button }
 import ./reel { traced }
 import ./shapes { line, placement }
 import ./thread { follow }
@@ -19,7 +20,7 @@ pub live is_on_tested_notch = game.attempt.notch() == @tested_notch
 pub fn toggle() { @choice = not @is_in_use }
 
 pub view LoupeButton() {
-  <button aria-pressed={@is_in_use} on.click={toggle()}><Icon name={icons.search}/>"Hint"</button>
+  <Button aria-pressed={@is_in_use} on.press={toggle()}><Icon name={icons.search}/>"Hint"</Button>
 }
 
 // Gold numerals would be lost on the gold band, so they're drawn again over it, with a dark edge.

@@ -4,6 +4,7 @@ import ./clockwork { ticks_per_second }
 import ./game
 import ./light { Light }
 import ./marks { marks }
+import ./presses { Button }
 import ./reel { Reel, thinned, traced }
 import ./shapes { line }
 
@@ -61,12 +62,12 @@ pub view Scrubber() {
   live seconds = F64(@tick - @cut.from) / F64(ticks_per_second)
 
   <div class="scrubber">
-    <button
+    <Button
       aria-label={if @is_paused { "Play the replay" } else { "Pause the replay" }}
-      on.click={@is_paused = not @is_paused}
+      on.press={@is_paused = not @is_paused}
     >
       <Icon name={if @is_paused { icons.play } else { icons.pause }}/>
-    </button>
+    </Button>
     <label>
       "Replay"
       <input

@@ -2,6 +2,7 @@ import browser
 import icons { Icon }
 import storage
 import ./game
+import ./presses { Button }
 import ./tune { Note, notes }
 
 live is_on = storage.slot("sound", true)
@@ -46,7 +47,7 @@ action wake(context: AudioContext) {
 }
 
 pub view SoundButton(...button) {
-  <button aria-pressed={@is_on.value} on.click={@is_on.set(not @is_on.value)} ...>
+  <Button aria-pressed={@is_on.value} on.press={@is_on.set(not @is_on.value)} ...>
     <Icon name={if @is_on.value { icons.volume_2 } else { icons.volume_x }}/>"Sound"
-  </button>
+  </Button>
 }

@@ -5,7 +5,7 @@ hgroup h2 { margin: 0; font-size: 1.5rem; font-weight: 400 }
 
 .wide-sheet { width: 52rem }
 .tray { display: grid; grid-template-columns: repeat(auto-fill, minmax(8.5rem, 1fr)); gap: 0.5rem }
-.tray button { display: flex; flex-direction: column; gap: 0.25rem; height: auto; padding: 0.7rem 0.2rem; border-radius: 0.8rem }
+.tray .slot { display: flex; flex-direction: column; gap: 0.25rem; height: auto; padding: 0.7rem 0.2rem; border-radius: 0.8rem }
 .tray [aria-current="true"] { border-color: var(--gold); background: #e2bd7418 }
 .plan { display: grid; place-items: center; width: 6.5rem; height: 6.5rem }
 .moon { width: 3rem; height: 3rem; color: var(--gold); stroke-width: 1 }

@@ -4,6 +4,7 @@ import widgets/dialog
 import ./game
 import ./ledger { grade }
 import ./miniature { Miniature }
+import ./presses { Button }
 import ./rooms { designed_count }
 import ./verdict { Gems }
 
@@ -22,7 +23,7 @@ pub view Tray(on.close) {
   <dialog.Dialog aria-label="The jeweler's tray" class="wide-sheet" on.close={on.close()}>
     <header>
       <h2>"The jeweler's tray"</h2>
-      <button aria-label="Close" on.click={on.close()}><Icon name={icons.x}/></button>
+      <Button shields aria-label="Close" on.press={on.close()}><Icon name={icons.x}/></Button>
     </header>
     <div class="tray">
       for number in 1..=game.records.first_unfilled(designed_count + 1) {
@@ -35,9 +36,11 @@ pub view Tray(on.close) {
 view Slot(number: Int, on.choose) {
   live gems = game.records.best(number).map(waste => grade(waste).gems) else 0
 
-  <button
+  <Button
+    shields
+    class="slot"
     aria-current={number == game.number}
-    on.click={
+    on.press={
       game.enter(number)
       on.choose()
     }
@@ -52,5 +55,5 @@ view Slot(number: Int, on.choose) {
     </div>
     <span>{rooms.title(number)}</span>
     <Gems count={@gems}/>
-  </button>
+  </Button>
 }

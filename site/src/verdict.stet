@@ -2,6 +2,7 @@
 import icons { Icon }
 import ./game
 import ./ledger { Grade, grade }
+import ./presses { Button }
 
 pub view Verdict() {
   live is_full = game.attempt.is_ruby_full()
@@ -26,21 +27,23 @@ pub view Verdict() {
       }
     </p>
     <div class="tools">
-      <button
+      <Button
+        shields
         class.chief={not @is_content}
         autofocus={not @is_content}
-        on.click={game.start_over()}
+        on.press={game.start_over()}
       >
         <Icon name={icons.rotate_ccw}/>"Try again"
-      </button>
+      </Button>
       if @is_full {
-        <button
+        <Button
+          shields
           class.chief={@is_content}
           autofocus={@is_content}
-          on.click={game.enter(game.number + 1)}
+          on.press={game.enter(game.number + 1)}
         >
           "Next room"<Icon name={icons.arrow_right}/>
-        </button>
+        </Button>
       }
     </div>
   </section>

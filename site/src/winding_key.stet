@@ -6,6 +6,7 @@ import ./game
 import ./levers
 import ./loupe
 import ./marks { standing }
+import ./presses
 import ./replay
 
 live lock = game.attempt.lock()
@@ -50,18 +51,20 @@ pub view WindingKey() {
 
 // A button that was really disabled would lose the focus each time that light was fired.
 view TurnButton(way: Way, children: view(), ...button) {
-  var is_second_finger = false
+  var is_click_spent = false
 
   // A browser may send no click while another finger is down, so then the touch itself turns the
   // key.
   fn touch(event: PointerEvent) {
-    @is_second_finger = event.touch and levers.is_firing
-    if @is_second_finger { game.turn_key(way) }
+    is_double = presses.is_double(event)
+    is_second_finger = event.touch and levers.is_firing
+    @is_click_spent = is_double or is_second_finger
+    if is_second_finger and not is_double { game.turn_key(way) }
   }
 
   // A click that comes from the keyboard has a count of 0.
   fn click(event: PointerEvent) {
-    if not @is_second_finger or event.click_count == 0 { game.turn_key(way) }
+    if not @is_click_spent or event.click_count == 0 { game.turn_key(way) }
   }
 
   <button
