@@ -1,8 +1,8 @@
 import test_tabs { BrowserTab, css, wait }
 import ./dial { arc }
 import ./player {
-  attribute, choose_room, counts, fire, fire_button, open_game, rim, shown_notch, standings, turn,
-  visit_room, visit_winding_key,
+  attribute, choose_room, counts, double_press, fire, fire_button, lift, middle, open_game,
+  open_screen, press, put_down, rim, shown_notch, standings, turn, visit_room, visit_winding_key,
 }
 
 with test_tabs
@@ -291,6 +291,67 @@ test "a finger turns the key by one notch, whatever is holding the lantern open"
   expect shown_notch(tab) == 3
   tab.tap(clockwise)
   expect shown_notch(tab) == 4
+}
+
+test "taps turn a free key and start over while another finger hurries, but leave a locked key" {
+  set_time_limit(120s)
+  tab = open_screen(412, 915)
+  choose_room(tab, "The Winding Key")
+  hurry = middle(tab, "Hold to hurry")
+  put_down(tab, :finger(1), hurry)
+  press(tab, :finger(2), middle(tab, clockwise))
+  expect shown_notch(tab) == 1 and tab.attribute("Hold to hurry", "aria-pressed") == "true"
+  lift(tab, :finger(1))
+  double_press(tab, :finger(1), clockwise)
+  expect shown_notch(tab) == 3
+
+  // This fires at ticks 100 to 139, and taps at about tick 260.
+  tab.press("s")
+  tab.set_frame_rate(100)
+  fire(tab, after: 990ms, hold: 400ms)
+  tab.set_frame_rate(10)
+  put_down(tab, :finger(1), hurry)
+  wait(300ms)
+  press(tab, :finger(2), middle(tab, clockwise))
+  expect shown_notch(tab) == 3 and shown_lock(tab) == locked_by_light
+  wait(1s)
+  expect shown_notch(tab) == 3 and shown_lock(tab) is none and counts(tab) == [40, 0, 0, 360]
+  press(tab, :finger(2), middle(tab, "Start over"))
+  expect counts(tab) == [0, 0, 0, 400]
+}
+
+test "a tap turns the key though another finger lands on the red button before it lifts" {
+  set_time_limit(120s)
+  tab = open_screen(412, 915)
+
+  // In the second room, that light locks the key at once.
+  choose_room(tab, each("The Master Key", "The Winding Key"))
+  wait(1s)
+  put_down(tab, :finger(1), middle(tab, clockwise))
+  wait(100ms)
+  put_down(tab, :finger(2), middle(tab, fire_button))
+  wait(100ms)
+  lift(tab, :finger(1))
+  wait(100ms)
+  lift(tab, :finger(2))
+  expect shown_notch(tab) == 1
+  wait(1s)
+  expect shown_notch(tab) == 1 and counts(tab) == [0, 0, 20, 380]
+}
+
+test "a click turns the key by one notch, though Space is let go during it" {
+  set_time_limit(120s)
+  tab = open_screen(1280, 800, has_touch: false)
+  choose_room(tab, "The Master Key")
+  wait(1s)
+  tab.key_down("space")
+  wait(300ms)
+  put_down(tab, :mouse, middle(tab, clockwise))
+  wait(40ms)
+  tab.key_up("space")
+  wait(40ms)
+  lift(tab, :mouse)
+  expect shown_notch(tab) == 1
 }
 
 test "starting over keeps the marks of light that landed after the key had moved on" {
