@@ -34,6 +34,10 @@ It's written in Stet, whose pages are experimental. It has been tried only in Ch
   room in the tray, a press that begins within 0.4 seconds and 40 pixels of it on the screen does
   nothing, however long it's held. Keys, and presses elsewhere, work at once. The same goes for the
   button that closes the tray or the help, since the watch can be behind it.
+- **Every button answers a tap once,** whatever other keys, fingers or buttons are held or let go
+  meanwhile. It answers as the finger lifts, unless that has slid away.
+- **The key's buttons don't wait for the lift** if the lantern is open, or opens. So the turn is made
+  before that light can lock the key. A press that begins on a locked key never turns it.
 
 ## The winding key
 
@@ -95,8 +99,7 @@ the circle that its glass turns in.
 - Proved† (attempt.stet): the key leaves a traveling bit's notch only once that bit is out of the
   brass mirror's ring for good. So light only meets the brass on the notch that it was fired on.
 - Proved (attempt.stet): a turn moves a free key by one notch, and does nothing to a locked one. The
-  key never moves by itself. That each press makes just one turn isn't proved, and doesn't always
-  hold (see REVIEWS.md).
+  key never moves by itself. That each press makes just one turn is only tested.
 - Proved (attempt.stet): a full ruby or an empty lantern always locks the key, and neither is given
   as the reason unless it's so.
 - Proved† (attempt.stet): otherwise the key is locked only while some traveling bit is in the brass

@@ -68,7 +68,7 @@ view Page() {
   <main
     class="dark"
     on.keydown={press_key(event)}
-    on.keyup={levers.release(:key(event.code))}
+    on.keyup={levers.release_key(event)}
     on.pointerup={levers.release(:pointer(event.id))}
     on.pointercancel={levers.release(:pointer(event.id))}
   >

@@ -8,6 +8,9 @@ pub type Grip = key(code: Text) | pointer(id: Int)
 
 var grips = Map<Grip, Lever>()
 
+// The keys that went down for a lever and haven't come up, even if they no longer hold it.
+var taken_keys = Set<Text>()
+
 pub live is_firing = @grips.any((_, lever) => lever == :fire)
 pub live wants_hurry = @grips.any((_, lever) => lever == :hurry)
 
@@ -24,7 +27,14 @@ pub fn press(event: PointerEvent, lever: Lever) {
 pub fn press_key(event: KeyEvent, lever: Lever) {
   if event.ctrl or event.alt or event.meta { return }
   event.prevent_default()
+  @taken_keys.add(event.code)
   if not event.repeat { @grips[:key(event.code)] = lever }
+}
+
+// As Space comes up, the browser would otherwise click a button that the mouse is holding down.
+pub fn release_key(event: KeyEvent) {
+  if @taken_keys.swap_remove(event.code) { event.prevent_default() }
+  release(:key(event.code))
 }
 
 pub fn release(grip: Grip) { _ = @grips.swap_remove(grip) }
@@ -35,6 +45,7 @@ task release_on_blur {
   loop {
     await Window.wait_for(["blur"])
     release_all()
+    @taken_keys = Set()
   }
 }
 

@@ -1,6 +1,6 @@
 .key { display: grid; grid-template-columns: 2.75rem minmax(0, 1fr) 2.75rem; align-items: center; gap: 0.15rem 0.3rem }
 
-button {
+.turn {
   flex-direction: column;
   gap: 0;
   height: 2.75rem;
@@ -13,7 +13,7 @@ button {
   touch-action: manipulation;
 }
 
-button[aria-disabled="true"] { border-color: var(--rule); color: var(--faded); background: none; opacity: 0.5 }
+.turn[aria-disabled="true"] { border-color: var(--rule); color: var(--faded); background: none; opacity: 0.5 }
 
 ol { display: flex; gap: 2px; margin: 0; padding: 0; list-style: none }
 

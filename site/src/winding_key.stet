@@ -6,7 +6,7 @@ import ./game
 import ./levers
 import ./loupe
 import ./marks { standing }
-import ./presses
+import ./presses { Button }
 import ./replay
 
 live lock = game.attempt.lock()
@@ -51,29 +51,16 @@ pub view WindingKey() {
 
 // A button that was really disabled would lose the focus each time that light was fired.
 view TurnButton(way: Way, children: view(), ...button) {
-  var is_click_spent = false
+  live is_locked = @lock is not none
 
-  // A browser may send no click while another finger is down, so then the touch itself turns the
-  // key.
-  fn touch(event: PointerEvent) {
-    is_double = presses.is_double(event)
-    is_second_finger = event.touch and levers.is_firing
-    @is_click_spent = is_double or is_second_finger
-    if is_second_finger and not is_double { game.turn_key(way) }
-  }
-
-  // A click that comes from the keyboard has a count of 0.
-  fn click(event: PointerEvent) {
-    if not @is_click_spent or event.click_count == 0 { game.turn_key(way) }
-  }
-
-  <button
-    type="button"
-    aria-disabled={@lock is not none}
-    on.pointerdown={touch(event)}
-    on.click={click(event)}
+  // A press is answered before light can lock the key under it, and before a lock can open.
+  <Button
+    class="turn"
+    aria-disabled={@is_locked}
+    is_eager={levers.is_firing or @is_locked}
+    on.press={game.turn_key(way)}
     ...
   >
     children()
-  </button>
+  </Button>
 }
