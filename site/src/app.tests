@@ -1,6 +1,8 @@
 import test_tabs { BrowserTab, css, role, wait }
 import ./designs { designs }
-import ./player { choose_room, counts, fire, fire_button, open_game }
+import ./player {
+  choose_room, counts, double_press, fire, fire_button, open_game, open_screen, shown_notch,
+}
 
 with test_tabs
 
@@ -87,6 +89,30 @@ test "the whole watch is in sight at a verdict, after it, and in a new room" {
 
   choose_room(tab, "The Ratchet")
   expect is_in_sight(tab, css(".board"), height) and is_in_sight(tab, fire_button, height)
+}
+
+test "on a phone, starting over brings the whole watch back into sight" {
+  set_time_limit(120s)
+  (width, height) = each((375, 553), (390, 664))
+  tab = open_screen(width, height)
+  choose_room(tab, "The Master Key")
+  button = tab.bounding_box("Start over")
+  scroll_down(tab, button.y + button.height - F64(height))
+  double_press(tab, :finger(1), "Start over")
+  wait(200ms)
+  expect is_in_sight(tab, css(".board"), height)
+  expect counts(tab) == [0, 0, 0, 400] and shown_notch(tab) == 0
+
+  scroll_down(tab, 200.0)
+  tab.press("s")
+  expect is_in_sight(tab, css(".board"), height)
+}
+
+// Scrolls some of the watch off the screen.
+fn scroll_down(tab: BrowserTab, pixels: F64) {
+  tab.scroll_by(css("h1"), 0.0, pixels)
+  wait(500ms)
+  expect tab.bounding_box(css(".board")).y < -1.0
 }
 
 test "pressing things at random breaks nothing" {
