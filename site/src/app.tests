@@ -1,7 +1,8 @@
 import test_tabs { BrowserTab, css, role, wait }
 import ./designs { designs }
 import ./player {
-  choose_room, counts, double_press, fire, fire_button, open_game, open_screen, shown_notch,
+  choose_room, counts, double_press, fill_first_room, fire, fire_button, open_game, open_screen,
+  shown_notch,
 }
 
 with test_tabs
@@ -106,6 +107,34 @@ test "on a phone, starting over brings the whole watch back into sight" {
   scroll_down(tab, 200.0)
   tab.press("s")
   expect is_in_sight(tab, css(".board"), height)
+}
+
+test "however an attempt begins, the whole watch is in sight, and stays so when Space fires" {
+  set_time_limit(120s)
+  (width, height) = each((375, 553), (568, 320), (844, 390))
+  tab = open_screen(width, height)
+  for way in [
+    "Start over", "s", "The First Mirror", "reload", "Try again", "Next room", "The Fan",
+  ] {
+    if way is "Try again" | "Next room" {
+      tab.press("s")
+      fill_first_room(tab)
+    }
+
+    // The player scrolls to the foot of the page.
+    tab.focus("Sound")
+    match way {
+      "s" => tab.press("s")
+      "reload" => tab.reload()
+      "The First Mirror" | "The Fan" => choose_room(tab, way)
+      else => tab.click(way)
+    }
+
+    wait(500ms)
+    expect (way, is_in_sight(tab, css(".board"), height)) == (way, true)
+    fire(tab, after: 0s, hold: 100ms)
+    expect (way, is_in_sight(tab, css(".board"), height)) == (way, true)
+  }
 }
 
 // Scrolls some of the watch off the screen.
