@@ -38,6 +38,8 @@ It's written in Stet, whose pages are experimental. It has been tried only in Ch
   meanwhile. It answers as the finger lifts, unless that has slid away.
 - **The key's buttons don't wait for the lift** if the lantern is open, or opens. So the turn is made
   before that light can lock the key. A press that begins on a locked key never turns it.
+- **Every attempt begins with the whole watch in sight.** The page scrolls to its top, whether that's
+  by a button, by S or by a reload. Firing never scrolls it.
 
 ## The winding key
 
@@ -167,7 +169,7 @@ the circle that its glass turns in.
 - A grade is saved as the ruby fills, with the light that's still out counted by where it will end.
 - Both faces of a mirror reflect.
 - The tray draws a plan of each designed room. A dream has a moon, since finding one takes a search.
-- The page scrolls to its top when a verdict comes or goes, and in a new room.
+- The page scrolls to its top when a verdict comes.
 
 ## The code
 

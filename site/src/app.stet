@@ -1,3 +1,4 @@
+import browser
 import icons { Icon }
 import widgets/shortcuts
 import ./board { Board }
@@ -49,7 +50,7 @@ fn press_key(event: KeyEvent) {
   match event.key {
     " " => {
       // Otherwise letting go could press whichever button was last used.
-      Window.focus("fire")
+      if document.get_element_by_id("fire") is some(button) { button.focus(prevent_scroll: true) }
       levers.press_key(event, :fire)
     }
     "ArrowRight" => levers.press_key(event, :hurry)
@@ -59,8 +60,10 @@ fn press_key(event: KeyEvent) {
 
 // The clock doesn't wait for a player who has scrolled down to a button.
 task show_watch {
-  restart on game.number, game.is_over
+  restart on game.starts, game.is_over
 
+  // Otherwise a reload would go back to where the page was scrolled.
+  window.history.scroll_restoration = :manual
   Window.scroll("html", 0, 0)
 }
 

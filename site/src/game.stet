@@ -34,6 +34,9 @@ pub live time = F64(@attempt.now) + @ticks_due
 // What earlier attempts at this room found out.
 pub var earlier_marks: List<Mark> = []
 
+// This goes up as each attempt begins, in whatever way.
+pub var starts = 1
+
 var is_paused = false
 
 // The page can be closed at any moment, so a full ruby is never left unrecorded.
@@ -63,6 +66,7 @@ pub fn start_over() {
   found = marks(@attempt.bits, @attempt.known_until())
   @earlier_marks += found.filter(mark => mark.state != :traveling)
   @attempt = Attempt(@attempt.place, notch: @attempt.notch())
+  @starts += 1
   @ticks_due = 0.0
   levers.release_all()
 }
