@@ -54,7 +54,12 @@ def fail_to_save(tab):
 def check_notice(width, height, scheme):
     with Tab(width, height, scheme, is_forced=False) as tab:
         fail_to_save(tab)
-        expect_readable(tab, "[role=alert] span, [role=alert] button", f"{width} wide, {scheme}")
+        when = f"{width} wide, {scheme}"
+        expect_readable(tab, "[role=alert] span, button", when)
+
+        # A dialog has the notice in front of it, if it can.
+        tab.press("?")
+        expect_readable(tab, "dialog [role=alert] span, dialog button", f"{when}, in the help")
 
 
 check_notice(375, 553, "light")
