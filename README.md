@@ -170,6 +170,8 @@ the circle that its glass turns in.
 - Both faces of a mirror reflect.
 - The tray draws a plan of each designed room. A dream has a moon, since finding one takes a search.
 - The page scrolls to its top when a verdict comes.
+- If a save fails, a notice takes the title's place until it's dismissed, so it covers no button and
+  none of the watch.
 
 ## The code
 

@@ -40,6 +40,9 @@ button {
 button:where(:hover) { border-color: var(--brass) }
 button:where([aria-pressed="true"]) { border-color: var(--gold); color: var(--bright-gold); background: #e2bd7422 }
 
+/* Stet draws a panic's notice by itself, in colors of its own. */
+#notices button { border-color: currentColor; color: inherit }
+
 .tools { display: flex; flex-wrap: wrap; gap: 0.4rem }
 .tools button { flex: auto; touch-action: none }
 .chief { border-color: var(--gold); color: #21140a; background: linear-gradient(#f3d799, #c99e50); font-weight: 600 }

@@ -56,10 +56,8 @@ def check_notice(width, height, scheme):
         fail_to_save(tab)
         when = f"{width} wide, {scheme}"
         expect_readable(tab, "[role=alert] span, button", when)
-
-        # A dialog has the notice in front of it, if it can.
         tab.press("?")
-        expect_readable(tab, "dialog [role=alert] span, dialog button", f"{when}, in the help")
+        expect_readable(tab, "dialog button", f"{when}, in the help")
 
 
 check_notice(375, 553, "light")

@@ -8,6 +8,7 @@ import ./gauges { Gauges }
 import ./help { Help, Shortcut }
 import ./levers
 import ./loupe
+import ./notice { NoticeArea }
 import ./presses { Button }
 import ./replay { Scrubber }
 import ./sound { SoundButton }
@@ -76,6 +77,7 @@ view Page() {
     on.pointercancel={levers.release(:pointer(event.id))}
   >
     <h1>"Slow Light " <em>"for a Ruby"</em></h1>
+    <NoticeArea/>
     <div class="stage"><Board/></div>
     <div class="panel">
       <RoomHeading/>

@@ -11,6 +11,8 @@ test "the notice that a save failed leaves Next room and the red button uncovere
   tab = open_screen(width, height)
   tab.set_storage_full(true)
   fill_first_room(tab)
+  tab.set_frame_rate(1)
+  wait(30s)
   expect tab.is_visible(sentence)
   press(tab, :finger(1), middle(tab, "Next room"))
   wait(500ms)
