@@ -1,6 +1,7 @@
 #!/usr/bin/env python3
 """Checks, from pictures of the built site, that what it shows can be read."""
 import sys
+from itertools import combinations
 
 sys.dont_write_bytecode = True
 from lib.chromium import Tab
@@ -60,6 +61,54 @@ def check_notice(width, height, scheme):
         expect_readable(tab, "dialog button", f"{when}, in the help")
 
 
+def difference(a, b):
+    """The share of two pictures' pixels that differ plainly in lightness, whatever their hues."""
+    pairs = [pair for rows in zip(a, b) for pair in zip(*rows)]
+    return sum(contrast(*pair) >= 3 for pair in pairs) / len(pairs)
+
+
+def notch(tab, number, margin=0):
+    box = tab.box(f".key li:nth-child({number + 1})")
+    return tab.pixels({"x": box["x"] - margin, "y": box["y"] - margin,
+                       "width": box["width"] + 2 * margin, "height": box["height"] + 2 * margin})
+
+
+def bar_between(tab, first_bit, last_bit):
+    box = tab.box(".bar")
+    per_bit = box["width"] / 400
+    return tab.pixels({**box, "x": box["x"] + first_bit * per_bit, "width": (last_bit - first_bit) * per_bit})
+
+
+def try_two_notches(tab):
+    """Leaves notch 0 tried, notch 3 gold with 30 bits collected, and the key on notch 4."""
+    tab.press("r")
+    tab.click("The Winding Key")
+    tab.wait(1)
+    tab.fire(after=99, hold=20)
+    tab.wait(600)
+    tab.press("sddd")
+    tab.fire(after=99, hold=30)
+    tab.wait(500)
+    tab.press("dh")
+    assert tab.run("[...document.querySelectorAll('.gauges dd')].map(it => +it.textContent)") == [30, 0, 0, 370]
+
+
+def check_forced_colors(scheme):
+    with Tab(1280, 800, scheme, is_forced=True) as tab:
+        try_two_notches(tab)
+
+        # The numerals alone make notches differ by a tenth.
+        for a, b in combinations([0, 1, 3], 2):
+            share = difference(notch(tab, a), notch(tab, b))
+            expect(share >= 0.25, f"{scheme}: notches {a} and {b} differ by {share:.0%}")
+
+        share = difference(bar_between(tab, 8, 28), bar_between(tab, 100, 120))
+        expect(share >= 0.25, f"{scheme}: the bar's collected share differs from the rest by {share:.0%}")
+        expect_readable(tab, ".tools [aria-pressed=true]", scheme)
+
+
+check_forced_colors("light")
+check_forced_colors("dark")
 check_notice(375, 553, "light")
 check_notice(1280, 800, "dark")
 sys.exit("\n".join(faults) or None)
