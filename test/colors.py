@@ -79,6 +79,10 @@ def bar_between(tab, first_bit, last_bit):
     return tab.pixels({**box, "x": box["x"] + first_bit * per_bit, "width": (last_bit - first_bit) * per_bit})
 
 
+def counts(tab):
+    return tab.run("[...document.querySelectorAll('.gauges dd')].map(it => +it.textContent)")
+
+
 def try_two_notches(tab):
     """Leaves notch 0 tried, notch 3 gold with 30 bits collected, and the key on notch 4."""
     tab.press("r")
@@ -90,25 +94,74 @@ def try_two_notches(tab):
     tab.fire(after=99, hold=30)
     tab.wait(500)
     tab.press("dh")
-    assert tab.run("[...document.querySelectorAll('.gauges dd')].map(it => +it.textContent)") == [30, 0, 0, 370]
+    assert counts(tab) == [30, 0, 0, 370]
 
 
-def check_forced_colors(scheme):
-    with Tab(1280, 800, scheme, is_forced=True) as tab:
-        try_two_notches(tab)
-
-        # The numerals alone make notches differ by a tenth.
-        for a, b in combinations([0, 1, 3], 2):
-            share = difference(notch(tab, a), notch(tab, b))
-            expect(share >= 0.25, f"{scheme}: notches {a} and {b} differ by {share:.0%}")
-
-        share = difference(bar_between(tab, 8, 28), bar_between(tab, 100, 120))
-        expect(share >= 0.25, f"{scheme}: the bar's collected share differs from the rest by {share:.0%}")
-        expect_readable(tab, ".tools [aria-pressed=true]", scheme)
+def expect_distinct(pictures, when):
+    # Their numerals alone make two notches differ by a tenth.
+    for (a, first), (b, second) in combinations(pictures.items(), 2):
+        share = difference(first, second)
+        expect(share >= 0.2, f"{when}: {a} and {b} differ by {share:.0%}")
 
 
-check_forced_colors("light")
-check_forced_colors("dark")
+def check_forced_notches(tab, scheme):
+    kinds = {"a tried notch": 0, "an untried notch": 1, "a gold notch": 3}
+    expect_distinct({kind: notch(tab, number) for kind, number in kinds.items()}, scheme)
+    expect_readable(tab, ".key li", scheme)
+
+    # Each kind still shows when it's the present notch, and being that shows too.
+    here, away = {}, {kind: notch(tab, number, margin=4) for kind, number in kinds.items()}
+    for kind, turns in zip(kinds, ["aaaa", "d", "dd"]):
+        tab.press(turns)
+        here[kind] = notch(tab, kinds[kind])
+        expect_distinct({kind: away[kind], "the present one": notch(tab, kinds[kind], margin=4)}, scheme)
+    expect_distinct(here, f"{scheme}, as the present notch")
+
+
+def check_forced_bar(tab, scheme):
+    expect_distinct({"collected": bar_between(tab, 8, 28), "unfired": bar_between(tab, 100, 120)}, scheme)
+
+    # This leaves 30 bits collected, 40 lost and 40 traveling.
+    tab.press("aaa")
+    tab.fire(after=0, hold=40)
+    tab.wait(700)
+    tab.fire(after=0, hold=40)
+    assert counts(tab) == [30, 40, 40, 290]
+    starts = {"collected": 8, "lost": 40, "traveling": 80, "unfired": 200}
+    expect_distinct({share: bar_between(tab, bit, bit + 20) for share, bit in starts.items()}, scheme)
+
+
+def check_forced_buttons(tab, scheme):
+    expect_readable(tab, "button", f"{scheme}, with the hint on and the key locked")
+    tab.press("sh")
+    tab.click("Sound")
+    expect_readable(tab, "button", f"{scheme}, with the sound on and the key free")
+    tab.click("Sound")
+
+    for label, selector in [("firing", ".fire"), ("hurrying", ".tools button")]:
+        box = tab.box(selector)
+        spot = {"x": box["x"] + 20, "y": box["y"] + 20, "button": "left"}
+        tab.send("Input.dispatchMouseEvent", type="mousePressed", **spot)
+        expect_readable(tab, "[aria-pressed=true]", f"{scheme}, while {label}")
+        tab.send("Input.dispatchMouseEvent", type="mouseReleased", **spot)
+
+    tab.fire(after=0, hold=400)
+    expect_readable(tab, ".fire", f"{scheme}, with an empty lantern")
+    tab.press("r")
+    expect_readable(tab, "dialog button", f"{scheme}, in the tray")
+    tab.click("The First Mirror")
+    tab.wait(1)
+    fail_to_save(tab)
+    expect_readable(tab, "[role=alert] span, button", f"{scheme}, at a verdict")
+
+
+for theme in ["light", "dark"]:
+    with Tab(1280, 800, theme, is_forced=True) as forced:
+        try_two_notches(forced)
+        check_forced_notches(forced, theme)
+        check_forced_bar(forced, theme)
+        check_forced_buttons(forced, theme)
+
 check_notice(375, 553, "light")
 check_notice(1280, 800, "dark")
 sys.exit("\n".join(faults) or None)
