@@ -172,6 +172,9 @@ the circle that its glass turns in.
 - The page scrolls to its top when a verdict comes.
 - If a save fails, a notice takes the title's place until it's dismissed, so it covers no button and
   none of the watch.
+- In a contrast theme, an untried notch is empty, a tried one is filled at its ends, and a gold one
+  is full. The present one has a ring. In the bar, collected light is solid, lost light is hatched,
+  and traveling light is a line. A button that's on has the theme's highlight.
 
 ## The code
 

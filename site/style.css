@@ -51,3 +51,17 @@ dialog { width: 40rem; max-width: calc(100vw - 1.5rem); border: 1px solid var(--
 dialog::backdrop { background: #05040bb0 }
 dialog header { display: flex; justify-content: space-between; align-items: center }
 dialog h2 { margin: 0; color: var(--gold); font-size: 1.5rem; font-weight: 400 }
+
+/* A contrast theme's own colors say which buttons are on or locked, whatever their usual look. */
+@media (forced-colors: active) {
+  button:is([aria-pressed="true"], [aria-current="true"]) {
+    forced-color-adjust: none;
+    border-color: ButtonText !important;
+    outline-color: CanvasText;
+    color: HighlightText !important;
+    background: Highlight !important;
+    box-shadow: none !important;
+  }
+
+  button[aria-disabled="true"] { border-color: GrayText !important; color: GrayText !important; opacity: 1 !important }
+}

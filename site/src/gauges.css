@@ -15,3 +15,12 @@ dd { margin: 0; color: inherit; font-size: 1.5rem; line-height: 1.15 }
 .lost { color: #98a2c0 }
 .traveling { color: #ff5570 }
 .unfired { color: var(--ivory) }
+
+/* With no colors of their own, the shares are told apart by their patterns. */
+@media (forced-colors: active) {
+  .bar { forced-color-adjust: none; height: 1rem; border: 1px solid CanvasText; border-radius: 0.2rem }
+  .bar span { color: CanvasText }
+  .bar .lost { background: repeating-linear-gradient(135deg, currentColor 0 2px, Canvas 0 5px) }
+  .bar .traveling { background: linear-gradient(Canvas 32%, currentColor 0 68%, Canvas 0) }
+  .bar .unfired { background: none }
+}

@@ -40,3 +40,11 @@ p { grid-column: 1 / -1; min-height: 2.4em; margin: 0; color: var(--faded); font
 @media (orientation: portrait), (max-height: 620px) {
   .key { order: -1 }
 }
+
+/* With no colors of its own, a notch is empty, filled at its ends once tried, or full once gold. */
+@media (forced-colors: active) {
+  li { forced-color-adjust: none; color: CanvasText; background: Canvas; box-shadow: inset 0 0 0 1px CanvasText }
+  .notch-tried { color: CanvasText; background: linear-gradient(CanvasText 22%, Canvas 0 78%, CanvasText 0) }
+  .notch-gold { color: Canvas; background: CanvasText }
+  li[aria-current="true"] { outline: 3px solid Highlight; box-shadow: inset 0 0 0 1px CanvasText, 0 0 0 5px Canvas }
+}
