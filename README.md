@@ -16,17 +16,17 @@ more. Your best result in each is kept in the browser.
 
     stet run --watch    # serves it at http://127.0.0.1:8080, with Node 22.15 or later
     stet prove
-    stet test           # a few of the tests need Chromium
+    stet test --scripts # some of the tests need Chromium, and the script needs Python too
     stet release        # writes the site to site/dist
 
 It's written in Stet, whose pages are experimental. It has been tried only in Chromium.
 
 ## Open questions for the owner
 
-1. **Is light "past the brass" only once it has left the ring that the mirror turns in?** The game
-   takes it so. Light that has just bounced, or that will cross the ring and miss the glass, still
-   locks the key. A turn could put the glass in its way, and it would then have to change its path
-   or go through the mirror, which the rules below forbid.
+1. **Should a doubled Space count once, as a doubled tap does?** Keys work at once, so if Space
+   presses "Next room" or "Try again", a second Space fires in the new attempt.
+2. **Should a double click outside the tray or the help count once?** The first click closes it, and
+   the second fires if it's on the watch.
 
 ## Presses
 
@@ -50,8 +50,11 @@ Six rooms have one brass mirror, which you set with a key. Work out where the li
   on top of its clockwork. A turn costs no light and no time, so one ruby can be filled from several
   notches. Holding A or D turns it only once.
 - **The key is locked** while any light is on its way to the brass mirror, directly or by other
-  mirrors, until that light has left the mirror's ring for the last time. It's also locked once the
-  lantern is empty or the ruby is full. The page says which, and a press is then ignored.
+  mirrors, until that light is past the brass. It's also locked once the lantern is empty or the
+  ruby is full. The page says which, and a press is then ignored.
+- **Light is past the brass only once it has left the mirror's ring for the last time.** So light
+  that has just bounced, or that will cross the ring and miss the glass, still locks the key. A turn
+  could put the glass in its way.
 - **Otherwise it's free,** even while the lantern is open. You can turn it and fire on the new notch
   while an earlier ribbon is still in the air. On a touch screen, one finger can turn it while
   another fires.
@@ -70,9 +73,10 @@ Six rooms have one brass mirror, which you set with a key. Work out where the li
 ## The rules that it keeps
 
 The proofs cover the game's rules, and not the page around them. **The controls, the saving, and all
-that the page draws, says and plays are only tested,** and REVIEWS.md lists bugs that were found in
-the controls. No proof rules out a crash or a hang. Those marked † allow 0.01 units for rounding, in
-a watch that's 720 wide, and cover an attempt's first 115 days, by the game's clock.
+that the page draws, says and plays are only tested,** which takes in all the rules under "Presses".
+Touch and contrast themes are emulated in those tests. No proof rules out a crash or a hang. Those
+marked † allow 0.01 units for rounding, in a watch that's 720 wide, and cover an attempt's first 115
+days, by the game's clock.
 
 A tick is a hundredth of a second, and a round is the clockwork's twelve seconds. A mirror's ring is
 the circle that its glass turns in.
@@ -178,7 +182,8 @@ the circle that its glass turns in.
 
 ## The code
 
-It's all in site/src, and each file's tests and styles are beside it.
+It's all in site/src, and each file's tests and styles are beside it. test/colors.py checks contrast
+from pictures of the built site, which a page test can't read.
 
 | | |
 |-|-|
@@ -186,11 +191,14 @@ It's all in site/src, and each file's tests and styles are beside it.
 | The proofs about circles | contact |
 | The rooms | designs, dream, rooms |
 | What to draw and play, as plain functions | shapes, ribbon, marks, reel, tune |
-| The state | game, levers, replay, loupe, sound |
+| The state | game, levers, presses, replay, loupe, sound |
 | The watch | board, watch_case, pieces, light, dial |
-| The rest of the page | app, gauges, controls, winding_key, verdict, tray, miniature, help |
+| The rest of the page | app, gauges, controls, winding_key, verdict, tray, miniature, help, notice |
 
-It uses Stet's look, icons, dialog and shortcuts. Space and → are handled by hand, since shortcuts
-doesn't report a key's release. It leaves out toasts, because a verdict has to stay beside its
-replay; tabs, because choosing a room starts an attempt and doesn't just switch a panel; and
+Draw a new button with `presses.Button`, since a plain one loses taps under another finger and
+answers the second half of a double tap.
+
+It uses Stet's look, icons, dialog, notices and shortcuts. Space and → are handled by hand, since
+shortcuts doesn't report a key's release. It leaves out toasts, because a verdict has to stay beside
+its replay; tabs, because choosing a room starts an attempt and doesn't just switch a panel; and
 tooltips, because the controls say what they do.

@@ -1,5 +1,8 @@
 # Reviews
 
+The six bugs below have been mended. The owner has settled the questions as the game stood, except
+that starting over now brings the watch into sight.
+
 ## 2027-01-08, after "Free the key sooner" (2d9563d)
 
 There are three bugs, all in the controls or the layout. I found none in the light, the counts, the
