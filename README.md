@@ -21,19 +21,16 @@ more. Your best result in each is kept in the browser.
 
 It's written in Stet, whose pages are experimental. It has been tried only in Chromium.
 
-## Open questions for the owner
-
-1. **Should a doubled Space count once, as a doubled tap does?** Keys work at once, so if Space
-   presses "Next room" or "Try again", a second Space fires in the new attempt.
-2. **Should a double click outside the tray or the help count once?** The first click closes it, and
-   the second fires if it's on the watch.
-
 ## Presses
 
 - **A double tap counts once.** After a tap or click on "Next room", "Try again", "Start over" or a
   room in the tray, a press that begins within 0.4 seconds and 40 pixels of it on the screen does
   nothing, however long it's held. Keys, and presses elsewhere, work at once. The same goes for the
   button that closes the tray or the help, since the watch can be behind it.
+- **A click outside the tray or the help closes it,** and a second one on the watch fires.
+- **Space presses the focused button at a verdict.** During an attempt it fires, whichever of the
+  panel's buttons has the focus. So if it presses "Next room" or "Try again", a second Space fires.
+- **The letter keys need a Latin layout.**
 - **Every button answers a tap once,** whatever other keys, fingers or buttons are held or let go
   meanwhile. It answers as the finger lifts, unless that has slid away.
 - **The key's buttons don't wait for the lift** if the lantern is open, or opens. So the turn is made
@@ -174,6 +171,8 @@ the circle that its glass turns in.
 - Both faces of a mirror reflect.
 - The tray draws a plan of each designed room. A dream has a moon, since finding one takes a search.
 - The page scrolls to its top when a verdict comes.
+- A phone of 568×320 opens with the red button below the screen. The watch still fires.
+- A save that can't be read starts the game afresh, with no notice.
 - If a save fails, a notice takes the title's place until it's dismissed, so it covers no button and
   none of the watch.
 - In a contrast theme, an untried notch is empty, a tried one is filled at its ends, and a gold one
