@@ -35,8 +35,7 @@ test "each key in the help does what it says" {
 test "the watch and its button fit on the screen together" {
   set_time_limit(120s)
   (width, height) = each((360, 640), (820, 1180), (844, 390), (1366, 650))
-  tab = open_game()
-  tab.resize(width, height)
+  tab = open_screen(width, height, has_touch: false)
   expect not tab.overflows_horizontally(css("html"))
   (watch, button) = (tab.bounding_box(css(".board")), tab.bounding_box(fire_button))
   expect not watch.overlaps(button)
@@ -46,8 +45,7 @@ test "the watch and its button fit on the screen together" {
 test "the watch, the fire button and the key's buttons are in sight together" {
   set_time_limit(120s)
   (width, height) = each((360, 640), (844, 390), (1366, 650))
-  tab = open_game()
-  tab.resize(width, height)
+  tab = open_screen(width, height, has_touch: false)
   for design in designs.filter(it => it.room.has_key()) {
     choose_room(tab, design.title)
     expect not tab.overflows_horizontally(css("html"))
@@ -59,8 +57,7 @@ test "the watch, the fire button and the key's buttons are in sight together" {
 
 test "on a phone, the verdict doesn't scroll the replay away" {
   set_time_limit(120s)
-  tab = open_game()
-  tab.resize(360, 640)
+  tab = open_screen(360, 640, has_touch: false)
   fire(tab, after: 3s, hold: 800ms)
   wait(4s)
   expect tab.is_focused("Next room") and tab.bounding_box(css(".board")).y >= 0.0
@@ -74,8 +71,7 @@ fn is_in_sight(tab: BrowserTab, target: Str, height: Int) -> Bool {
 test "the whole watch is in sight at a verdict, after it, and in a new room" {
   set_time_limit(120s)
   (width, height) = each((320, 568), (375, 553), (390, 664), (820, 1180), (844, 390), (1366, 650))
-  tab = open_game()
-  tab.resize(width, height)
+  tab = open_screen(width, height, has_touch: false)
   tab.set_frame_rate(4)
   for way_on in ["Try again", "Next room"] {
     fire(tab, after: 3s, hold: 750ms)

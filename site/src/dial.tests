@@ -1,5 +1,5 @@
 import test_tabs { css, wait }
-import ./player { attribute, fire, open_game }
+import ./player { attribute, fire, mark, open_game }
 
 with test_tabs
 
@@ -21,11 +21,11 @@ test "a firing is marked in red, and then in gold or gray" {
   tab = open_game()
   fire(tab, after: 2s, hold: 1500ms)
   expect tab.count(css(".mark")) == 1
-  expect attribute(tab, ".mark-traveling", "d") == arc(201, 351, 374.0)
+  expect attribute(tab, ".mark-traveling", "d") == mark(201, 350)
   wait(6s)
   expect tab.count(css(".mark")) == 2
-  expect attribute(tab, ".mark-lost", "d") == arc(201, 297, 374.0)
-  expect attribute(tab, ".mark-collected", "d") == arc(297, 351, 374.0)
+  expect attribute(tab, ".mark-lost", "d") == mark(201, 296)
+  expect attribute(tab, ".mark-collected", "d") == mark(297, 350)
 }
 
 // From II to IV.

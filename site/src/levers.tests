@@ -1,5 +1,5 @@
-import test_tabs { BrowserTab, css, wait }
-import ./player { attribute, counts, fire, fire_button, open_game }
+import test_tabs { css, wait }
+import ./player { angle, counts, fire, fire_button, open_game }
 
 with test_tabs
 
@@ -68,7 +68,7 @@ test "hurrying runs the clock four times as fast, except while firing" {
   tab = open_game()
   tab.key_down("right")
   wait(500ms)
-  expect attribute(tab, ".mirror", "transform").ends_with("rotate(106.00)")
+  expect angle(tab, ".mirror") == 106.0
   fire(tab, after: 0s, hold: 1s)
   tab.key_up("right")
   expect counts(tab) == [0, 0, 100, 300]
@@ -77,7 +77,7 @@ test "hurrying runs the clock four times as fast, except while firing" {
   wait(1s)
   tab.pointer_up()
   wait(1s)
-  expect attribute(tab, ".mirror", "transform").ends_with("rotate(196.00)")
+  expect angle(tab, ".mirror") == 196.0
 }
 
 test "the last of the light can be hurried while Space is still down" {
@@ -85,10 +85,10 @@ test "the last of the light can be hurried while Space is still down" {
   tab.key_down("space")
   wait(4200ms)
   expect tab.is_visible("The last of the light is still on its way. Hold → to hurry it.")
-  expect attribute(tab, ".mirror", "transform").ends_with("rotate(139.00)")
+  expect angle(tab, ".mirror") == 139.0
   tab.key_down("right")
   wait(500ms)
-  expect attribute(tab, ".mirror", "transform").ends_with("rotate(169.00)")
+  expect angle(tab, ".mirror") == 169.0
 }
 
 test "whatever is held, the clock hurries just when it's asked to and no light is coming out" {
@@ -100,15 +100,10 @@ test "whatever is held, the clock hurries just when it's asked to and no light i
   wait(rest)
   if holds_fire { tab.key_down("space") }
   if holds_hurry { tab.key_down("right") }
-  (angle, left) = (mirror_angle(tab), counts(tab)[3])
+  (before, left) = (angle(tab, ".mirror"), counts(tab)[3])
   wait(200ms)
 
   is_hurried = holds_hurry and counts(tab)[3] == left
-  expect (mirror_angle(tab) - angle).round() == (if is_hurried { 12.0 } else { 3.0 })
+  expect (angle(tab, ".mirror") - before).round() == (if is_hurried { 12.0 } else { 3.0 })
   expect tab.attribute("Hold to hurry", "aria-pressed") == "{is_hurried}"
-}
-
-fn mirror_angle(tab: BrowserTab) -> F64 {
-  degrees = attribute(tab, ".mirror", "transform").cut_last('(').1?.strip_suffix(")")
-  degrees?.to_float() else panic("the mirror has no angle")
 }

@@ -54,10 +54,10 @@ test "case 6: the hint names the tested notch, and has a gold band only there" {
   expect standings(tab) == (["4"], [])
 
   choose_room(tab, "The First Mirror")
-  angle = attribute(tab, ".mirror", "transform")
+  lie = attribute(tab, ".mirror", "transform")
   for key in ["a", "d", "d"] {
     tab.press(key)
-    expect attribute(tab, ".mirror", "transform") == angle and tab.count(css(".window")) == 1
+    expect attribute(tab, ".mirror", "transform") == lie and tab.count(css(".window")) == 1
   }
 
   expect tab.count(css(".key, .winder, .brass")) == 0

@@ -1,5 +1,5 @@
 import test_tabs { css, wait }
-import ./player { attribute, choose_room, fire, open_game, turn }
+import ./player { angle, attribute, choose_room, fire, open_game, turn }
 
 with test_tabs
 
@@ -32,12 +32,12 @@ test "a plan gives away its notch only once the ruby has been filled" {
   choose_room(tab, "The Winding Key")
   turn(tab, 4)
   tab.click("Rooms")
-  expect attribute(tab, part(13, ".keyed"), "transform").ends_with("rotate(90.00)")
+  expect angle(tab, part(13, ".keyed")) == 90.0
   tab.click("Close")
   fire(tab, after: 4400ms, hold: 800ms)
   wait(5s)
   tab.click("Rooms")
-  expect attribute(tab, part(13, ".keyed"), "transform").ends_with("rotate(150.00)")
+  expect angle(tab, part(13, ".keyed")) == 150.0
 
   // The ruby's lower edge is at about y = -204.
   last_y = attribute(tab, part(13, ".solution"), "d").cut_last(' ').1?.to_float()

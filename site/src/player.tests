@@ -1,8 +1,11 @@
 // Steps that the page tests share. In the first room, the bits that are fired from tick 297 to 411
 // reach the ruby, about 350 ticks later, and it takes 65 of them to fill it.
 import test_tabs { BrowserTab, css, open_blank_tab, wait }
+import ./dial { arc }
 
 pub const fire_button = "Hold to let out light"
+pub const clockwise = "Turn the key clockwise"
+pub const back = "Turn the key back"
 
 // At ten frames a second, each frame is exactly ten ticks. The sound is off, since the simulated
 // browser has none, and a test that needs Chromium is much slower.
@@ -44,6 +47,12 @@ pub fn counts(tab: BrowserTab) -> List<Int> {
 
 pub fn attribute(tab: BrowserTab, selector: Str, name: Str) -> Text {
   tab.attribute(css(selector), name) else panic("{selector} has no {name}")
+}
+
+// In degrees, from a transform such as "translate(0 10) rotate(90)".
+pub fn angle(tab: BrowserTab, selector: Str) -> F64 {
+  degrees = attribute(tab, selector, "transform").cut_last('(').1?.strip_suffix(")")
+  degrees?.to_float() else panic("{selector} has no angle")
 }
 
 // This uses a key, since two clicks in no time would be a double click, and need Chromium.
@@ -144,6 +153,9 @@ pub fn shown_notch(tab: BrowserTab) -> Int {
   expect tab.texts(css(`.key [aria-current="true"]`)) == on_mirror
   on_mirror.first()?.to_int() else panic("the mirror shows no notch")
 }
+
+// The arc of a mark on the rim for both of these ticks, and all those between.
+pub fn mark(first: Int, last: Int) -> Text { arc(first, last + 1, 374.0) }
 
 // The arcs of the rim's marks that are in this state.
 pub fn rim(tab: BrowserTab, state: Str) -> List<Text> {

@@ -1,7 +1,7 @@
 import test_tabs { BrowserTab, becomes_true, css, wait }
 import ./player {
-  Pointer, Spot, attribute, choose_room, counts, double_press, fill_first_room, fire, fire_button,
-  lift, middle, open_screen, press, put_down, shown_notch,
+  Pointer, Spot, attribute, choose_room, clockwise, counts, double_press, fill_first_room, fire,
+  fire_button, lift, middle, open_screen, press, put_down, shown_notch,
 }
 
 with test_tabs
@@ -130,8 +130,6 @@ test "a press is ignored just when it begins within 0.4 seconds and 40 pixels of
   press(tab, pointer, middle(tab, css(".board")), hold: 100ms)
   expect counts(tab) == [0, 0, 10, 390]
 }
-
-const clockwise = "Turn the key clockwise"
 
 // Something else that the player holds.
 type Company = key(Literal) | on(Pointer, Text)

@@ -1,8 +1,8 @@
 import test_tabs { BrowserTab, becomes_true, css, wait }
-import ./dial { arc }
+import ./geometry { Circle, Vector }
 import ./player {
-  attribute, choose_room, counts, fire, load_old_save, open_game, rim, shown_notch, standings, turn,
-  visit_winding_key,
+  angle, attribute, choose_room, counts, fire, load_old_save, mark, open_game, rim, shown_notch,
+  standings, turn, visit_winding_key,
 }
 import ./samples { dreamed }
 import ./thread
@@ -21,11 +21,26 @@ fn beads(tab: BrowserTab, group: Str) -> Int {
   attribute(tab, "{group} .core", "d").bytes.count(letter => letter is 'M' | 'L')
 }
 
+// Each gold thread's corners, as in "-305.2 -81.8L24.0 108.0L99.1 9.8".
+fn gold_threads(tab: BrowserTab) -> List<Text> {
+  drawing = attribute(tab, ".threads", "d")
+  drawing.split('M').list()[1..].map(corners => Text(corners))
+}
+
+const first_ruby = Circle { center: Vector(130.0, -32.0), radius: 52.0 }
+const winding_keys_ruby = Circle { center: Vector(90.0, -240.0), radius: 36.0 }
+
+fn ends_on(corners: Str, ruby: Circle) -> Bool {
+  (x, y) = (corners.cut_last('L').1 else "").cut(' ')
+  end = Vector(x.to_float() else return false, y?.to_float() else return false)
+  end.distance_to(ruby.center).is_near(ruby.radius, 0.1)
+}
+
 test "the replay tells the successful light from the wasted" {
   tab = finished_game()
   tab.type("Replay", "500")
   expect beads(tab, ".successful") == 84 and beads(tab, ".wasted") == 46
-  expect attribute(tab, ".mirror", "transform").ends_with("rotate(151.00)")
+  expect angle(tab, ".mirror") == 151.0
   expect tab.count(css(".ruby.full")) == 0
 
   // The score stays as it ended.
@@ -35,14 +50,9 @@ test "the replay tells the successful light from the wasted" {
 test "each gold thread runs from the lantern to the ruby" {
   tab = finished_game()
   expect tab.count(css(".ruby.full")) == 1
-  drawing = attribute(tab, ".threads", "d")
-  threads = drawing.split('M').list()
-  expect threads[1..].size == 84 / 3
-  for thread in threads[1..] {
-    (x, y) = (thread.cut_last('L').1 else "").cut(' ')
-    from_ruby = ((x.to_float() else 0.0) - 130.0).hypot((y?.to_float() else 0.0) + 32.0)
-    expect thread.starts_with("-305.2 -81.8L") and from_ruby.is_near(52.0, 0.1)
-  }
+  threads = gold_threads(tab)
+  expect threads.size == 84 / 3
+  expect threads.all(it => it.starts_with("-305.2 -81.8L") and ends_on(it, first_ruby))
 }
 
 test "a lone bit that found its own way to the ruby has its thread drawn" {
@@ -94,16 +104,7 @@ test "a paused replay leaves nothing behind for the next attempt" {
 test "without a key, the rim keeps the finished attempt's marks throughout the replay" {
   tab = finished_game()
   tab.type("Replay", "220")
-  expect rim(tab, "lost") == [arc(251, 297, 374.0)]
-    and rim(tab, "collected") == [arc(297, 381, 374.0)]
-}
-
-// The number that a text such as "translate(0 10) rotate(90)" ends with.
-fn degrees(transform: Str) -> F64? { transform.cut_last('(').1?.strip_suffix(")")?.to_float() }
-
-fn ends_on_winding_keys_ruby(thread: Str) -> Bool {
-  (x, y) = (thread.cut_last('L').1 else "").cut(' ')
-  ((x.to_float() else 0.0) - 90.0).hypot((y?.to_float() else 0.0) + 240.0).is_near(36.0, 0.1)
+  expect rim(tab, "lost") == [mark(251, 296)] and rim(tab, "collected") == [mark(297, 380)]
 }
 
 test "case 4: the replay shows the brass mirror, its notch and the rim as they were" {
@@ -117,27 +118,26 @@ test "case 4: the replay shows the brass mirror, its notch and the rim as they w
   visit.wait_until(1220)
 
   // Both ribbons' threads end on the ruby. Every third one is drawn.
-  drawing = attribute(tab, ".threads", "d")
-  threads = drawing.split('M').list()
-  expect threads[1..].size == 2 * 14 and threads[1..].all(ends_on_winding_keys_ruby)
+  threads = gold_threads(tab)
+  expect threads.size == 2 * 14 and threads.all(it => ends_on(it, winding_keys_ruby))
 
   tab.type("Replay", "1028")
-  expect degrees(attribute(tab, ".brass", "transform"))?.round_to(1) == 140.6
+  expect angle(tab, ".brass").round_to(1) == 140.6
   expect shown_notch(tab) == 4 and standings(tab) == (["4"], ["3"])
-  expect rim(tab, "traveling") == [arc(800, 840, 374.0)] and tab.count(css(".mark")) == 1
+  expect rim(tab, "traveling") == [mark(800, 839)] and tab.count(css(".mark")) == 1
 
   // The first ribbon's threads stay where they were, though the mirror has been turned.
-  expect attribute(tab, ".threads", "d").starts_with(threads[..15].join("M"))
+  expect gold_threads(tab)[..14] == threads[..14]
 
   tab.type("Replay", "600")
   expect shown_notch(tab) == 4 and tab.count(css(".mark")) == 0
   tab.type("Replay", "599")
-  expect shown_notch(tab) == 3 and rim(tab, "collected") == [arc(100, 140, 374.0)]
+  expect shown_notch(tab) == 3 and rim(tab, "collected") == [mark(100, 139)]
 
   tab.type("Replay", "330")
-  expect degrees(attribute(tab, ".brass", "transform"))?.round_to(1) == 146.9
+  expect angle(tab, ".brass").round_to(1) == 146.9
   expect shown_notch(tab) == 3 and standings(tab) == (["3"], [])
-  expect rim(tab, "traveling") == [arc(100, 140, 374.0)] and tab.count(css(".mark")) == 1
+  expect rim(tab, "traveling") == [mark(100, 139)] and tab.count(css(".mark")) == 1
 
   // The next attempt starts where the key was left, and not where the replay was.
   tab.click("Try again")
@@ -157,8 +157,8 @@ test "the replay shows a turn when it happened, with both ribbons that were in t
 
   // The first ribbon has 40 bits in the air, and the second has 11 so far.
   tab.type("Replay", "470")
-  expect degrees(attribute(tab, ".brass", "transform"))?.round_to(1) == 157.6
-  expect shown_notch(tab) == 4 and rim(tab, "traveling") == [arc(460, 471, 374.0)]
+  expect angle(tab, ".brass").round_to(1) == 157.6
+  expect shown_notch(tab) == 4 and rim(tab, "traveling") == [mark(460, 470)]
   ribbons = attribute(tab, ".successful .core", "d")
   expect ribbons.bytes.count(letter => letter == 'M') == 2 and beads(tab, ".successful") == 51
 
@@ -172,12 +172,11 @@ test "the replay shows a turn when it happened, with both ribbons that were in t
   }
 
   tab.type("Replay", "330")
-  expect degrees(attribute(tab, ".brass", "transform"))?.round_to(1) == 146.9
+  expect angle(tab, ".brass").round_to(1) == 146.9
   expect shown_notch(tab) == 3
 
   tab.type("Replay", "879")
-  drawing = attribute(tab, ".threads", "d")
-  threads = drawing.split('M').list()
-  expect threads[1..].size == 2 * 14 and threads[1..].all(ends_on_winding_keys_ruby)
+  threads = gold_threads(tab)
+  expect threads.size == 2 * 14 and threads.all(it => ends_on(it, winding_keys_ruby))
   expect tab.count(css(".wasted .ash")) == 0
 }

@@ -1,5 +1,4 @@
-import ./rooms
-import ./samples { play, tested_corner }
+import ./samples { opened, play, tested_corner }
 import ./tested_room { Firing }
 
 test "each hold makes its own strand, with the oldest bit in front" {
@@ -13,13 +12,13 @@ test "a wheel bends a ribbon, and a mirror's edge splits one" {
   bent = play(tested_corner(), [Firing { from: 60, to: 140 }], 300)
   expect strands(bent.bits, 300.0).map(strand => strand.size) == [80]
 
-  two_roads = rooms.open(7) else panic("room 7 failed its test")
+  two_roads = opened(7)
   torn = play(two_roads, [two_roads.firing], 850)
   expect strands(torn.bits, 850.0).size == 2
 }
 
 test "the ribbon has a bead for each bit that's counted as traveling" {
-  place = rooms.open(each(1, 7, 12)) else panic("a room failed its test")
+  place = opened(each(1, 7, 12))
   bits = play(place, [Firing { from: 200, to: 600 }], 600).bits
   for now in 0..2000 by 37 {
     expect strands(bits, F64(now) + 0.5).sum(strand => strand.size)

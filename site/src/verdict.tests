@@ -1,6 +1,5 @@
 import test_tabs { css, wait }
-import ./player { attribute, counts, fire, fire_button, open_game }
-import ./dial
+import ./player { angle, attribute, counts, fire, fire_button, mark, open_game }
 
 with test_tabs
 
@@ -50,7 +49,7 @@ test "starting over refills the lantern, turns back the hand and keeps the settl
   wait(500ms)
   tab.click("Start over")
   expect counts(tab) == [0, 0, 0, 400] and attribute(tab, ".core", "d") == ""
-  expect attribute(tab, ".hand", "transform").ends_with("rotate(-90.00)")
+  expect angle(tab, ".hand") == -90.0
   expect tab.count(css(".mark")) == 2 and tab.count(css(".mark-traveling")) == 0
 }
 
@@ -59,5 +58,5 @@ test "starting over from a full ruby also marks the light that was still out" {
   fire(tab, after: 3s, hold: 3s)
   wait(2s)
   tab.click("Start over")
-  expect attribute(tab, ".mark-lost", "d") == dial.arc(412, 601, 374.0)
+  expect attribute(tab, ".mark-lost", "d") == mark(412, 600)
 }

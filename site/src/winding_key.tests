@@ -1,14 +1,11 @@
 import test_tabs { BrowserTab, css, wait }
-import ./dial { arc }
 import ./player {
-  attribute, choose_room, counts, double_press, fire, fire_button, lift, middle, open_game,
-  open_screen, press, put_down, rim, shown_notch, standings, turn, visit_room, visit_winding_key,
+  angle, attribute, back, choose_room, clockwise, counts, double_press, fire, fire_button, lift,
+  mark, middle, open_game, open_screen, press, put_down, rim, shown_notch, standings, turn,
+  visit_room, visit_winding_key,
 }
 
 with test_tabs
-
-const back = "Turn the key back"
-const clockwise = "Turn the key clockwise"
 
 const locked_by_light =
   "The key is locked while light is on its way to the brass mirror, or passing it."
@@ -27,13 +24,12 @@ test "the buttons turn the brass mirror at once, on top of its clockwork" {
   wait(3s)
   expect attribute(tab, ".brass", "transform") == "translate(0.0 10.0) rotate(102.00)"
   tab.click(clockwise)
-  expect shown_notch(tab) == 1 and attribute(tab, ".brass", "transform").ends_with("rotate(117.00)")
+  expect shown_notch(tab) == 1 and angle(tab, ".brass") == 117.0
   tab.click(back)
   tab.click(back)
-  expect shown_notch(tab) == 11
-    and attribute(tab, ".brass", "transform").ends_with("rotate(267.00)")
+  expect shown_notch(tab) == 11 and angle(tab, ".brass") == 267.0
   wait(3s)
-  expect attribute(tab, ".brass", "transform").ends_with("rotate(255.00)")
+  expect angle(tab, ".brass") == 255.0
   expect counts(tab) == [0, 0, 0, 400]
 }
 
@@ -121,9 +117,9 @@ test "case 5: each notch keeps its own marks, and starting over keeps them all" 
 
   tab.press("s")
   expect shown_notch(tab) == 3
-  expect rim(tab, "collected") == [arc(100, 180, 374.0)] and rim(tab, "lost") == []
+  expect rim(tab, "collected") == [mark(100, 179)] and rim(tab, "lost") == []
   turn(tab, 1)
-  expect rim(tab, "collected") == [] and rim(tab, "lost") == [arc(100, 150, 374.0)]
+  expect rim(tab, "collected") == [] and rim(tab, "lost") == [mark(100, 149)]
   turn(tab, 1)
   expect shown_notch(tab) == 5 and tab.count(css(".mark")) == 0
   expect standings(tab) == (["4"], ["3"])
@@ -137,7 +133,7 @@ test "a notch shows as tried once light is fired, but as gold only when some has
   fire(tab, after: 2700ms, hold: 500ms)
   expect standings(tab) == (["3"], [])
   wait(6s)
-  expect standings(tab) == ([], ["3"]) and rim(tab, "lost") == [arc(292, 321, 374.0)]
+  expect standings(tab) == ([], ["3"]) and rim(tab, "lost") == [mark(292, 320)]
   expect tab.name_of(css(".notch-gold")) == "Notch 3, gold"
 }
 
@@ -158,7 +154,7 @@ test "the key is free once the light is past the brass, and that light marks its
   expect counts(tab) == [40, 0, 0, 360] and tab.count(css(".mark")) == 0
   expect standings(tab) == ([], ["3"])
   turn(tab, -1)
-  expect rim(tab, "collected") == [arc(100, 140, 374.0)] and tab.count(css(".mark")) == 1
+  expect rim(tab, "collected") == [mark(100, 139)] and tab.count(css(".mark")) == 1
 }
 
 test "a second ribbon is fired on a new notch while the first is in the air" {
@@ -171,7 +167,7 @@ test "a second ribbon is fired on a new notch while the first is in the air" {
   turn(tab, 1)
   visit.fire(460, 499)
   expect counts(tab) == [13, 0, 67, 320]
-  expect rim(tab, "traveling") == [arc(460, 500, 374.0)] and tab.count(css(".mark")) == 1
+  expect rim(tab, "traveling") == [mark(460, 499)] and tab.count(css(".mark")) == 1
   visit.wait_until(600)
   expect shown_lock(tab) == locked_by_light
 
@@ -214,9 +210,9 @@ test "light that's bound elsewhere leaves the key free, and a turn in one hold s
   }
 
   expect shown_notch(tab) == 1 and counts(tab) == [0, 100, 0, 300]
-  expect rim(tab, "lost") == [arc(151, 200, 374.0)] and tab.count(css(".mark")) == 1
+  expect rim(tab, "lost") == [mark(151, 199)] and tab.count(css(".mark")) == 1
   turn(tab, -1)
-  expect rim(tab, "lost") == [arc(100, 151, 374.0)] and tab.count(css(".mark")) == 1
+  expect rim(tab, "lost") == [mark(100, 150)] and tab.count(css(".mark")) == 1
   expect standings(tab) == (["0", "1"], [])
 }
 
@@ -259,8 +255,7 @@ test "an empty lantern or a full ruby locks the key, though all the light is pas
 test "the reason for a lock doesn't move the buttons below it" {
   set_time_limit(120s)
   (width, height) = each((320, 568), (1366, 650))
-  tab = open_game()
-  tab.resize(width, height)
+  tab = open_screen(width, height, has_touch: false)
   choose_room(tab, "The Winding Key")
   before = tab.bounding_box("Hold to hurry").y
   fire(tab, after: 0s, hold: 100ms)
@@ -367,5 +362,5 @@ test "starting over keeps the marks of light that landed after the key had moved
   visit.start_over()
   expect shown_notch(tab) == 4 and tab.count(css(".mark")) == 0 and standings(tab) == ([], ["3"])
   turn(tab, -1)
-  expect rim(tab, "collected") == [arc(100, 113, 374.0)] and tab.count(css(".mark")) == 1
+  expect rim(tab, "collected") == [mark(100, 112)] and tab.count(css(".mark")) == 1
 }
