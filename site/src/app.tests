@@ -1,8 +1,8 @@
 import test_tabs { BrowserTab, css, role, wait }
 import ./designs { designs }
 import ./player {
-  choose_room, counts, double_press, fill_first_room, fire, fire_button, open_game, open_screen,
-  shown_notch,
+  choose_room, counts, double_press, fill_first_room, fire, fire_button, now, open_game,
+  open_screen, shown_notch,
 }
 
 with test_tabs
@@ -16,7 +16,7 @@ test "the first room's mirror turns by fifteen degrees a second" {
 
 test "each key in the help does what it says" {
   tab = open_game()
-  fire(tab, after: 0s, hold: 1s)
+  fire(tab, 1, 100)
   tab.press("s")
   expect counts(tab) == [0, 0, 0, 400]
   tab.press("h")
@@ -28,7 +28,7 @@ test "each key in the help does what it says" {
   expect tab.is_visible(role(:dialog, "The jeweler's dream"))
   expect tab.is_visible("Some rooms have a key.") and tab.is_visible("Turn the key a notch back")
   tab.press("escape")
-  fire(tab, after: 100ms, hold: 200ms)
+  fire(tab, 11, 30)
   expect counts(tab) == [0, 0, 20, 380]
 }
 
@@ -58,7 +58,7 @@ test "the watch, the fire button and the key's buttons are in sight together" {
 test "on a phone, the verdict doesn't scroll the replay away" {
   set_time_limit(120s)
   tab = open_screen(360, 640, has_touch: false)
-  fire(tab, after: 3s, hold: 800ms)
+  fire(tab, 301, 380)
   wait(4s)
   expect tab.is_focused("Next room") and tab.bounding_box(css(".board")).y >= 0.0
 }
@@ -74,7 +74,7 @@ test "the whole watch is in sight at a verdict, after it, and in a new room" {
   tab = open_screen(width, height, has_touch: false)
   tab.set_frame_rate(4)
   for way_on in ["Try again", "Next room"] {
-    fire(tab, after: 3s, hold: 750ms)
+    fire(tab, 301, 375)
     wait(4s)
     expect is_in_sight(tab, css(".board"), height) and is_in_sight(tab, way_on, height)
 
@@ -126,9 +126,10 @@ test "however an attempt begins, the whole watch is in sight, and stays so when 
       else => tab.click(way)
     }
 
+    expect (way, now(tab)) == (way, 0)
     wait(500ms)
     expect (way, is_in_sight(tab, css(".board"), height)) == (way, true)
-    fire(tab, after: 0s, hold: 100ms)
+    fire(tab, 51, 60)
     expect (way, is_in_sight(tab, css(".board"), height)) == (way, true)
   }
 }

@@ -11,7 +11,7 @@ test "the hand is at III after three seconds" {
 
 test "the hand is drawn over the marks and under the light, in play and in the replay" {
   tab = open_game()
-  fire(tab, after: 3s, hold: 800ms)
+  fire(tab, 301, 380)
   expect tab.count(css(".mark ~ .hand ~ .ribbon")) == 1
   wait(5s)
   expect tab.count(css(".mark ~ .hand ~ .wasted ~ .threads ~ .successful")) == 1
@@ -19,7 +19,7 @@ test "the hand is drawn over the marks and under the light, in play and in the r
 
 test "a firing is marked in red, and then in gold or gray" {
   tab = open_game()
-  fire(tab, after: 2s, hold: 1500ms)
+  fire(tab, 201, 350)
   expect tab.count(css(".mark")) == 1
   expect attribute(tab, ".mark-traveling", "d") == mark(201, 350)
   wait(6s)

@@ -8,12 +8,12 @@ test "the counts always add up, and end with what reached the ruby and what didn
   always(
     () => counts(tab).sum() == 400,
     () => {
-      fire(tab, after: 2500ms, hold: 800ms)
+      fire(tab, 251, 330)
       wait(6s)
     },
   )
 
-  // Of the bits from 251 to 330, those before 297 missed.
+  // The bits before 297 missed.
   expect tab.texts(css(".gauges dt")) == ["Collected", "Lost", "Traveling", "In lantern"]
   expect counts(tab) == [34, 46, 0, 320]
   expect tab.texts(css(".goal span")) == ["The ruby needs 65 bits", "Waste 58%"]

@@ -37,7 +37,7 @@ test "two holds at once make one ribbon, which the last to let go cuts" {
   tab = open_game()
   tab.hover(fire_button)
   tab.pointer_down()
-  fire(tab, after: 200ms, hold: 200ms)
+  fire(tab, 21, 40)
   wait(200ms)
   tab.pointer_up()
   wait(200ms)
@@ -69,7 +69,7 @@ test "hurrying runs the clock four times as fast, except while firing" {
   tab.key_down("right")
   wait(500ms)
   expect angle(tab, ".mirror") == 106.0
-  fire(tab, after: 0s, hold: 1s)
+  fire(tab, 201, 300)
   tab.key_up("right")
   expect counts(tab) == [0, 0, 100, 300]
   tab.hover("Hold to hurry")
@@ -93,10 +93,10 @@ test "the last of the light can be hurried while Space is still down" {
 
 test "whatever is held, the clock hurries just when it's asked to and no light is coming out" {
   // These leave the lantern ready, empty, and shut by a full ruby, with light still on its way.
-  (after, hold, rest) = each((0s, 100ms, 0s), (0s, 4s, 0s), (3s, 3s, 1200ms))
+  (first, last, rest) = each((1, 10, 0s), (1, 400, 0s), (301, 600, 1200ms))
   (holds_fire, holds_hurry) = (each(false, true), each(false, true))
   tab = open_game()
-  fire(tab, after, hold)
+  fire(tab, first, last)
   wait(rest)
   if holds_fire { tab.key_down("space") }
   if holds_hurry { tab.key_down("right") }

@@ -6,7 +6,7 @@ with test_tabs
 test "the ribbon is drawn from its head back to its tail" {
   tab = open_game()
   expect attribute(tab, ".core", "d") == ""
-  fire(tab, after: 0s, hold: 500ms)
+  fire(tab, 1, 50)
   wait(500ms)
 
   // The lantern is at (-305.2, -81.8) and aims 30° down. The head is 99 ticks old and the tail 50.
@@ -16,8 +16,8 @@ test "the ribbon is drawn from its head back to its tail" {
 
 test "lost light leaves ash, and collected light leaves sparks" {
   tab = open_game()
-  fire(tab, after: 0s, hold: 300ms)
-  fire(tab, after: 3s, hold: 300ms)
+  fire(tab, 1, 30)
+  fire(tab, 331, 360)
 
   // The first ribbon is sent back, and meets the wall at about 570.
   wait(2400ms)

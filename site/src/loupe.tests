@@ -49,7 +49,7 @@ test "case 6: the hint names the tested notch, and has a gold band only there" {
 
   turn(tab, 4)
   expect attribute(tab, ".window", "d") == arc(420, 550, 392.0)
-  fire(tab, after: 0s, hold: 100ms)
+  fire(tab, 1, 10)
   wait(6s)
   expect standings(tab) == (["4"], [])
 

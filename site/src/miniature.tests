@@ -34,7 +34,7 @@ test "a plan gives away its notch only once the ruby has been filled" {
   tab.click("Rooms")
   expect angle(tab, part(13, ".keyed")) == 90.0
   tab.click("Close")
-  fire(tab, after: 4400ms, hold: 800ms)
+  fire(tab, 441, 520)
   wait(5s)
   tab.click("Rooms")
   expect angle(tab, part(13, ".keyed")) == 150.0

@@ -24,20 +24,41 @@ pub fn open_screen(width: Int, height: Int, has_touch: Bool = true) -> BrowserTa
   tab
 }
 
-// Fires at ticks 301 to 380 and waits for the verdict.
+// Here each frame is one tick, for a test whose ticks aren't multiples of ten.
+pub fn open_tick_by_tick(title: Str) -> BrowserTab {
+  tab = open_game()
+  tab.set_frame_rate(100)
+  choose_room(tab, title)
+  tab
+}
+
+// The tick that the watch shows. Its hand starts at XII, and turns by 0.3° in a tick.
+pub fn now(tab: BrowserTab) -> Int {
+  ((angle(tab, ".hand") + 90.0) / 0.3).round().to_int_clamped()
+}
+
+// This counts on the clock's usual pace, so it's no use while hurrying.
+pub fn wait_until(tab: BrowserTab, tick: Int) {
+  expect now(tab) <= tick
+  wait(10ms * (tick - now(tab)))
+}
+
+// Holds Space for both of these ticks, and all those between. The first has to begin a frame, and
+// the last has to end one.
+pub fn fire(tab: BrowserTab, first: Int, last: Int) {
+  wait_until(tab, first - 1)
+  expect now(tab) == first - 1
+  tab.key_down("space")
+  wait(10ms * (last + 1 - first))
+  tab.key_up("space")
+}
+
 pub fn fill_first_room(tab: BrowserTab) {
   tab.set_frame_rate(5)
-  fire(tab, after: 3s, hold: 800ms)
+  fire(tab, 301, 380)
   wait(4s)
   expect tab.texts(css("h3")) == ["Flawless"]
   tab.set_frame_rate(10)
-}
-
-pub fn fire(tab: BrowserTab, after: Duration, hold: Duration) {
-  wait(after)
-  tab.key_down("space")
-  wait(hold)
-  tab.key_up("space")
 }
 
 // The numbers of bits that are collected, lost, traveling and in the lantern.
@@ -59,6 +80,7 @@ pub fn angle(tab: BrowserTab, selector: Str) -> F64 {
 pub fn choose_room(tab: BrowserTab, title: Str) {
   tab.click("Rooms")
   tab.press_in(css(".tray button", text: title), "enter")
+  expect now(tab) == 0
 }
 
 // A place on the screen, which stays put when the page scrolls or changes under it.
@@ -109,36 +131,6 @@ pub fn load_old_save(tab: BrowserTab, wastes: [Int]) {
   records = List.filled_by(wastes.size, i => "\{\"room\":{i + 1},\"waste\":{wastes[i]}}")
   tab.store(:local, "progress", "\{\"records\":[{records.join(",")}]}")
   tab.reload()
-}
-
-// A visit to a room in which each frame is one tick, so that the steps below are exact.
-pub type Visit { pub readonly tab: BrowserTab, now: Int = 0 }
-
-pub fn visit_room(title: Str) -> Visit {
-  tab = open_game()
-  tab.set_frame_rate(100)
-  choose_room(tab, title)
-  Visit { tab }
-}
-
-pub fn visit_winding_key() -> Visit { visit_room("The Winding Key") }
-
-pub fn Visit.wait_until(edit self, tick: Int) {
-  wait(10ms * (tick - @now))
-  @now = tick
-}
-
-pub fn Visit.start_over(edit self) {
-  @tab.press("s")
-  @now = 0
-}
-
-// Fires at both of these ticks, and all those between.
-pub fn Visit.fire(edit self, first: Int, last: Int) {
-  @wait_until(first - 1)
-  @tab.key_down("space")
-  @wait_until(last)
-  @tab.key_up("space")
 }
 
 pub fn turn(tab: BrowserTab, notches: Int) {

@@ -15,8 +15,7 @@ test "a double tap on Next room doesn't spoil the next grade" {
   wait(1s)
   expect tab.texts(css("hgroup h2")) == ["The Pendulum"] and counts(tab) == [0, 0, 0, 400]
 
-  // That was tick 116, and this fires at 373 to 472.
-  fire(tab, after: 2560ms, hold: 1s)
+  fire(tab, 373, 472)
   tab.set_frame_rate(5)
   wait(7s)
   expect counts(tab) == [100, 0, 0, 300] and tab.texts(css("h3")) == ["Flawless"]
@@ -41,7 +40,7 @@ test "a double click in the tray fires nothing, and Space works straight after S
   double_press(tab, :mouse, css(".tray button", text: "The Fan"))
   expect tab.texts(css("hgroup h2")) == ["The Fan"] and counts(tab) == [0, 0, 0, 400]
   tab.click("Start over")
-  fire(tab, after: 0s, hold: 200ms)
+  fire(tab, 1, 20)
   expect counts(tab) == [0, 0, 20, 380]
 }
 
@@ -230,7 +229,7 @@ test "a press that slides off the key, or begins while it's locked, never turns 
   }
 
   lift(tab, pointer)
-  fire(tab, after: 0s, hold: 100ms)
+  fire(tab, 1, 10)
   expect shown_notch(tab) == 0 and tab.is_disabled(clockwise)
 
   put_down(tab, pointer, middle(tab, clockwise))

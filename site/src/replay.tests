@@ -1,8 +1,8 @@
 import test_tabs { BrowserTab, becomes_true, css, wait }
 import ./geometry { Circle, Vector }
 import ./player {
-  angle, attribute, choose_room, counts, fire, load_old_save, mark, open_game, rim, shown_notch,
-  standings, turn, visit_winding_key,
+  angle, attribute, choose_room, counts, fire, load_old_save, mark, open_game, open_tick_by_tick,
+  rim, shown_notch, standings, turn, wait_until,
 }
 import ./samples { dreamed }
 import ./thread
@@ -12,7 +12,7 @@ with test_tabs
 // The bits from 251 to 296 are lost, and those from 297 to 380 are collected.
 fn finished_game() -> BrowserTab {
   tab = open_game()
-  fire(tab, after: 2500ms, hold: 1300ms)
+  fire(tab, 251, 380)
   wait(5s)
   tab
 }
@@ -61,8 +61,8 @@ test "a lone bit that found its own way to the ruby has its thread drawn" {
   choose_room(tab, "Dream No. 9")
 
   // In this dream, the bits of 17 and 18 get there by two bounces, and that of 31 by three.
-  fire(tab, after: 100ms, hold: 300ms)
-  fire(tab, after: 2800ms, hold: 700ms)
+  fire(tab, 11, 40)
+  fire(tab, 321, 390)
   expect becomes_true(25s, () => tab.is_visible("Next room"))
   lone = thread.follow(dreamed(9).room, 31)
   expect lone.ending == :ruby and counts(tab)[0] == 73
@@ -95,7 +95,7 @@ test "a paused replay leaves nothing behind for the next attempt" {
   tab.type("Replay", "300")
   tab.click("Try again")
   expect tab.count(css(".threads")) == 0
-  fire(tab, after: 3100ms, hold: 800ms)
+  fire(tab, 311, 390)
   wait(4s)
   expect tab.is_visible("Pause the replay") and tab.count(css(".ruby.full")) == 1
   expect counts(tab) == [80, 0, 0, 320]
@@ -108,14 +108,13 @@ test "without a key, the rim keeps the finished attempt's marks throughout the r
 }
 
 test "case 4: the replay shows the brass mirror, its notch and the rim as they were" {
-  var visit = visit_winding_key()
-  tab = visit.tab
+  tab = open_tick_by_tick("The Winding Key")
   turn(tab, 3)
-  visit.fire(100, 139)
-  visit.wait_until(600)
+  fire(tab, 100, 139)
+  wait_until(tab, 600)
   turn(tab, 1)
-  visit.fire(800, 839)
-  visit.wait_until(1220)
+  fire(tab, 800, 839)
+  wait_until(tab, 1220)
 
   // Both ribbons' threads end on the ruby. Every third one is drawn.
   threads = gold_threads(tab)
@@ -146,14 +145,13 @@ test "case 4: the replay shows the brass mirror, its notch and the rim as they w
 
 test "the replay shows a turn when it happened, with both ribbons that were in the air" {
   set_time_limit(120s)
-  var visit = visit_winding_key()
-  tab = visit.tab
+  tab = open_tick_by_tick("The Winding Key")
   turn(tab, 3)
-  visit.fire(100, 139)
-  visit.wait_until(450)
+  fire(tab, 100, 139)
+  wait_until(tab, 450)
   turn(tab, 1)
-  visit.fire(460, 499)
-  visit.wait_until(879)
+  fire(tab, 460, 499)
+  wait_until(tab, 879)
 
   // The first ribbon has 40 bits in the air, and the second has 11 so far.
   tab.type("Replay", "470")

@@ -15,7 +15,7 @@ test "a room can be played through with the sound on" {
   set_time_limit(120s)
   tab = open_game()
   tab.click("Sound")
-  fire(tab, after: 3s, hold: 1s)
+  fire(tab, 301, 400)
   wait(4s)
   expect tab.texts(css("h3")) == ["Flawless"]
 }

@@ -8,7 +8,7 @@ fn heading(tab: BrowserTab) -> List<Text> { tab.texts(css(".place, hgroup h2")) 
 
 test "filling a ruby leads on to the next room, where a reload picks up" {
   tab = open_game()
-  fire(tab, after: 3s, hold: 1s)
+  fire(tab, 301, 400)
   wait(4s)
   tab.click("Next room")
   expect heading(tab) == ["Room 2", "The Pendulum"]
@@ -23,8 +23,8 @@ test "filling a ruby leads on to the next room, where a reload picks up" {
 test "only a better attempt replaces a room's best" {
   set_time_limit(120s)
   tab = open_game()
-  for (start, best) in [(1s, 66), (2800ms, 14), (2s, 14)] {
-    fire(tab, after: start, hold: 4s - start)
+  for (first, best) in [(101, 66), (281, 14), (201, 14)] {
+    fire(tab, first, 400)
     wait(6s)
     expect heading(tab)[0] == "Room 1 · your best wasted {best}%"
     tab.click("Try again")
@@ -36,7 +36,7 @@ test "only a better attempt replaces a room's best" {
 
 test "leaving a full ruby early earns the same as waiting for the stray light" {
   tab = open_game()
-  fire(tab, after: 3s, hold: 3s)
+  fire(tab, 301, 600)
   wait(2s)
   expect tab.is_visible("The ruby is full")
   choose_room(tab, "The Ratchet")
@@ -49,7 +49,7 @@ test "leaving a full ruby early earns the same as waiting for the stray light" {
 
 test "a full ruby is kept if the page is reloaded before the stray light lands" {
   tab = open_game()
-  fire(tab, after: 3s, hold: 3s)
+  fire(tab, 301, 600)
   wait(2s)
   expect tab.is_visible("The ruby is full")
   tab.reload()
@@ -60,7 +60,7 @@ test "a full ruby is kept if the page is reloaded before the stray light lands" 
 
 test "an attempt that runs out of light isn't recorded" {
   tab = open_game()
-  fire(tab, after: 4s, hold: 4s)
+  fire(tab, 401, 800)
   wait(7s)
   expect tab.is_visible("Try again") and not tab.is_visible("Next room")
   expect heading(tab)[0] == "Room 1"
@@ -81,7 +81,7 @@ test "opening the tray cuts the ribbon and stops the clock" {
 
 test "light doesn't follow the player into another room" {
   tab = open_game()
-  fire(tab, after: 3s, hold: 1s)
+  fire(tab, 301, 400)
   choose_room(tab, "Grand Complication")
   wait(5s)
   expect heading(tab) == ["Room 12", "Grand Complication"]
@@ -92,8 +92,8 @@ test "two tabs that are played at once keep each other's records" {
   first = open_game()
   second = open_game()
   choose_room(second, "The Pendulum")
-  fire(first, after: 3s, hold: 800ms)
-  fire(second, after: 100ms, hold: 800ms)
+  fire(first, 301, 380)
+  fire(second, 391, 470)
   wait(7s)
   first.reload()
   expect heading(first) == ["Room 3", "The Ratchet"]
@@ -109,7 +109,7 @@ test "progress that can't be read starts the game afresh" {
 test "the rooms with a key follow Grand Complication" {
   tab = open_game()
   choose_room(tab, "Grand Complication")
-  fire(tab, after: 3500ms, hold: 700ms)
+  fire(tab, 351, 420)
   wait(13s)
   tab.click("Next room")
   expect heading(tab) == ["Room 13", "The Winding Key"]
@@ -119,14 +119,14 @@ test "the dreams follow the last room, and the tray offers one more than have be
   tab = open_game()
   choose_room(tab, "The Master Key")
   turn(tab, 8)
-  fire(tab, after: 5900ms, hold: 700ms)
+  fire(tab, 591, 660)
   wait(15s)
   tab.click("Next room")
   expect heading(tab) == ["Room 19", "Dream No. 1"]
 
   firing = dreamed(1).firing
   (first_frame, last_frame) = (firing.from / 10 + 1, firing.to / 10 - 1)
-  fire(tab, after: 100ms * first_frame, hold: 100ms * (last_frame - first_frame))
+  fire(tab, 10 * first_frame + 1, 10 * last_frame)
   wait(12s)
   expect tab.texts(css("h3")) == ["Flawless"]
   tab.click("Rooms")
@@ -150,7 +150,7 @@ test "case 7: an old save opens on The Winding Key, and its dreams keep their be
 
   choose_room(tab, "The Winding Key")
   turn(tab, 4)
-  fire(tab, after: 4400ms, hold: 800ms)
+  fire(tab, 441, 520)
   wait(5s)
   tab.reload()
   expect heading(tab) == ["Room 14", "The Periscope"]

@@ -4,13 +4,13 @@ import ./player { angle, attribute, counts, fire, fire_button, mark, open_game }
 with test_tabs
 
 test "the verdict goes by the waste" {
-  (start, title, gems, tally) = each(
-    (3s, "Flawless", 3, [100, 0, 0, 300]),
-    (2800ms, "Bright", 2, [104, 16, 0, 280]),
-    (1s, "Cloudy", 1, [104, 196, 0, 100]),
+  (first, title, gems, tally) = each(
+    (301, "Flawless", 3, [100, 0, 0, 300]),
+    (281, "Bright", 2, [104, 16, 0, 280]),
+    (101, "Cloudy", 1, [104, 196, 0, 100]),
   )
   tab = open_game()
-  fire(tab, after: start, hold: 4s - start)
+  fire(tab, first, 400)
   wait(6s)
   expect tab.texts(css("h3")) == [title] and counts(tab) == tally
   expect tab.count(css(".verdict .earned")) == gems
@@ -18,7 +18,7 @@ test "the verdict goes by the waste" {
 
 test "there's no verdict while light is still traveling" {
   tab = open_game()
-  fire(tab, after: 3s, hold: 3s)
+  fire(tab, 301, 600)
   wait(2s)
   expect tab.is_visible("The ruby is full") and tab.count(css(".verdict")) == 0
   wait(4s)
@@ -43,8 +43,8 @@ test "running out of light earns nothing, and a key that's still down starts not
 
 test "starting over refills the lantern, turns back the hand and keeps the settled marks" {
   tab = open_game()
-  fire(tab, after: 2500ms, hold: 800ms)
-  fire(tab, after: 6s, hold: 500ms)
+  fire(tab, 251, 330)
+  fire(tab, 931, 980)
   tab.click("Start over")
   wait(500ms)
   tab.click("Start over")
@@ -55,7 +55,7 @@ test "starting over refills the lantern, turns back the hand and keeps the settl
 
 test "starting over from a full ruby also marks the light that was still out" {
   tab = open_game()
-  fire(tab, after: 3s, hold: 3s)
+  fire(tab, 301, 600)
   wait(2s)
   tab.click("Start over")
   expect attribute(tab, ".mark-lost", "d") == mark(412, 600)

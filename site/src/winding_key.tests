@@ -1,8 +1,8 @@
 import test_tabs { BrowserTab, css, wait }
 import ./player {
   angle, attribute, back, choose_room, clockwise, counts, double_press, fire, fire_button, lift,
-  mark, middle, open_game, open_screen, press, put_down, rim, shown_notch, standings, turn,
-  visit_room, visit_winding_key,
+  mark, middle, open_game, open_screen, open_tick_by_tick, press, put_down, rim, shown_notch,
+  standings, turn, wait_until,
 }
 
 with test_tabs
@@ -34,42 +34,40 @@ test "the buttons turn the brass mirror at once, on top of its clockwork" {
 }
 
 test "case 2: the key wraps, and a press while light is bound for the brass is ignored" {
-  var visit = visit_winding_key()
-  tab = visit.tab
+  tab = open_tick_by_tick("The Winding Key")
   expect shown_notch(tab) == 0
   tab.press("a")
   expect shown_notch(tab) == 11
   tab.press("d")
   expect shown_notch(tab) == 0
 
-  visit.fire(100, 199)
-  visit.wait_until(300)
+  fire(tab, 100, 199)
+  wait_until(tab, 300)
   tab.press("d")
   expect shown_notch(tab) == 0 and shown_lock(tab) == locked_by_light
-  visit.wait_until(671)
+  wait_until(tab, 671)
   expect counts(tab) == [0, 100, 0, 300] and shown_notch(tab) == 0 and shown_lock(tab) is none
 }
 
 test "case 3: one ruby is filled from two notches, and the key stays locked until starting over" {
-  var visit = visit_winding_key()
-  tab = visit.tab
+  tab = open_tick_by_tick("The Winding Key")
   turn(tab, 3)
-  visit.fire(100, 139)
-  visit.wait_until(523)
+  fire(tab, 100, 139)
+  wait_until(tab, 523)
   expect shown_lock(tab) is none and counts(tab) == [39, 0, 1, 360]
-  visit.wait_until(524)
+  wait_until(tab, 524)
   expect shown_lock(tab) is none and counts(tab) == [40, 0, 0, 360]
 
-  visit.wait_until(600)
+  wait_until(tab, 600)
   turn(tab, 1)
-  visit.fire(800, 839)
-  visit.wait_until(1210)
+  fire(tab, 800, 839)
+  wait_until(tab, 1210)
   expect not tab.is_visible("The ruby is full")
-  visit.wait_until(1211)
+  wait_until(tab, 1211)
   expect tab.is_visible("The ruby is full")
-  visit.wait_until(1219)
+  wait_until(tab, 1219)
   expect tab.count(css(".verdict")) == 0
-  visit.wait_until(1220)
+  wait_until(tab, 1220)
   expect tab.texts(css("h3")) == ["Flawless"] and counts(tab) == [80, 0, 0, 320]
 
   tab.press("d")
@@ -81,7 +79,7 @@ test "case 3: one ruby is filled from two notches, and the key stays locked unti
 test "an empty lantern locks the key, and says so" {
   tab = open_game()
   choose_room(tab, "The Winding Key")
-  fire(tab, after: 0s, hold: 4s)
+  fire(tab, 1, 400)
   expect shown_lock(tab) == "The key is locked, since the lantern is empty."
   wait(6s)
   tab.press("d")
@@ -93,7 +91,7 @@ test "an empty lantern locks the key, and says so" {
 test "a key that's held down through the lock doesn't turn when the lock opens" {
   tab = open_game()
   choose_room(tab, "The Winding Key")
-  fire(tab, after: 0s, hold: 100ms)
+  fire(tab, 1, 10)
   tab.key_down("d")
   wait(6s)
   tab.key_repeat("d")
@@ -102,16 +100,15 @@ test "a key that's held down through the lock doesn't turn when the lock opens" 
 
 test "case 5: each notch keeps its own marks, and starting over keeps them all" {
   set_time_limit(120s)
-  var visit = visit_winding_key()
-  tab = visit.tab
+  tab = open_tick_by_tick("The Winding Key")
   turn(tab, 4)
-  visit.fire(100, 149)
-  visit.wait_until(623)
+  fire(tab, 100, 149)
+  wait_until(tab, 623)
   expect counts(tab) == [0, 50, 0, 350]
   turn(tab, -1)
   expect tab.count(css(".mark")) == 0
-  visit.fire(1300, 1379)
-  visit.wait_until(1800)
+  fire(tab, 1300, 1379)
+  wait_until(tab, 1800)
   expect counts(tab) == [80, 50, 0, 270] and tab.texts(css("h3")) == ["Cloudy"]
   expect tab.texts(css(".goal span"))[1] == "Waste 39%"
 
@@ -130,7 +127,7 @@ test "a notch shows as tried once light is fired, but as gold only when some has
   choose_room(tab, "The Winding Key")
   turn(tab, 3)
   expect standings(tab) == ([], [])
-  fire(tab, after: 2700ms, hold: 500ms)
+  fire(tab, 271, 320)
   expect standings(tab) == (["3"], [])
   wait(6s)
   expect standings(tab) == ([], ["3"]) and rim(tab, "lost") == [mark(292, 320)]
@@ -138,19 +135,18 @@ test "a notch shows as tried once light is fired, but as gold only when some has
 }
 
 test "the key is free once the light is past the brass, and that light marks its own notch" {
-  var visit = visit_winding_key()
-  tab = visit.tab
+  tab = open_tick_by_tick("The Winding Key")
   turn(tab, 3)
-  visit.fire(100, 139)
-  visit.wait_until(300)
+  fire(tab, 100, 139)
+  wait_until(tab, 300)
   tab.press("d")
   expect shown_lock(tab) == locked_by_light and shown_notch(tab) == 3
-  visit.wait_until(450)
+  wait_until(tab, 450)
   expect shown_lock(tab) is none and shown_notch(tab) == 3 and counts(tab) == [0, 0, 40, 360]
 
   turn(tab, 1)
   expect shown_notch(tab) == 4 and standings(tab) == (["3"], [])
-  visit.wait_until(524)
+  wait_until(tab, 524)
   expect counts(tab) == [40, 0, 0, 360] and tab.count(css(".mark")) == 0
   expect standings(tab) == ([], ["3"])
   turn(tab, -1)
@@ -159,51 +155,48 @@ test "the key is free once the light is past the brass, and that light marks its
 
 test "a second ribbon is fired on a new notch while the first is in the air" {
   set_time_limit(120s)
-  var visit = visit_winding_key()
-  tab = visit.tab
+  tab = open_tick_by_tick("The Winding Key")
   turn(tab, 3)
-  visit.fire(100, 139)
-  visit.wait_until(450)
+  fire(tab, 100, 139)
+  wait_until(tab, 450)
   turn(tab, 1)
-  visit.fire(460, 499)
+  fire(tab, 460, 499)
   expect counts(tab) == [13, 0, 67, 320]
   expect rim(tab, "traveling") == [mark(460, 499)] and tab.count(css(".mark")) == 1
-  visit.wait_until(600)
+  wait_until(tab, 600)
   expect shown_lock(tab) == locked_by_light
 
-  visit.wait_until(868)
+  wait_until(tab, 868)
   expect not tab.is_visible("The ruby is full")
-  visit.wait_until(869)
+  wait_until(tab, 869)
   expect tab.is_visible("The ruby is full")
-  visit.wait_until(878)
+  wait_until(tab, 878)
   expect tab.count(css(".verdict")) == 0
-  visit.wait_until(879)
+  wait_until(tab, 879)
   expect tab.texts(css("h3")) == ["Flawless"] and counts(tab) == [80, 0, 0, 320]
 }
 
 test "the key is free while light that's past the brass has another mirror ahead of it" {
   set_time_limit(120s)
-  var visit = visit_room("The Periscope")
-  tab = visit.tab
+  tab = open_tick_by_tick("The Periscope")
   turn(tab, 9)
-  visit.fire(190, 229)
-  visit.wait_until(320)
+  fire(tab, 190, 229)
+  wait_until(tab, 320)
   expect shown_lock(tab) == locked_by_light
-  visit.wait_until(500)
+  wait_until(tab, 500)
   expect shown_lock(tab) is none and counts(tab) == [0, 0, 40, 360]
   turn(tab, 1)
-  visit.wait_until(782)
+  wait_until(tab, 782)
   expect shown_notch(tab) == 10 and counts(tab) == [40, 0, 0, 360]
 }
 
 test "light that's bound elsewhere leaves the key free, and a turn in one hold splits its marks" {
   set_time_limit(120s)
-  var visit = visit_room("The Master Key")
-  tab = visit.tab
-  visit.wait_until(99)
+  tab = open_tick_by_tick("The Master Key")
+  wait_until(tab, 99)
   tab.key_down("space")
   for tick in 100..=705 {
-    visit.wait_until(tick)
+    wait_until(tab, tick)
     if tick == 150 { tab.press("d") }
     if tick == 199 { tab.key_up("space") }
     expect not tab.is_disabled(clockwise)
@@ -218,35 +211,33 @@ test "light that's bound elsewhere leaves the key free, and a turn in one hold s
 
 test "light that's on its way to the brass by other mirrors locks the key" {
   set_time_limit(120s)
-  var visit = visit_room("The Master Key")
-  tab = visit.tab
+  tab = open_tick_by_tick("The Master Key")
   turn(tab, 8)
-  visit.fire(587, 626)
+  fire(tab, 587, 626)
   for tick in [700, 1250] {
-    visit.wait_until(tick)
+    wait_until(tab, tick)
     expect shown_lock(tab) == locked_by_light
   }
 
-  visit.wait_until(1450)
+  wait_until(tab, 1450)
   expect shown_lock(tab) is none and counts(tab) == [0, 0, 40, 360]
-  visit.wait_until(1908)
+  wait_until(tab, 1908)
   expect counts(tab) == [40, 0, 0, 360]
 }
 
 test "an empty lantern or a full ruby locks the key, though all the light is past the brass" {
   set_time_limit(120s)
-  var visit = visit_winding_key()
-  tab = visit.tab
-  visit.fire(1, 400)
-  visit.wait_until(750)
+  tab = open_tick_by_tick("The Winding Key")
+  fire(tab, 1, 400)
+  wait_until(tab, 750)
   tab.press("d")
   expect counts(tab) == [0, 279, 121, 0] and shown_notch(tab) == 0
   expect shown_lock(tab) == "The key is locked, since the lantern is empty."
 
-  visit.start_over()
+  tab.press("s")
   turn(tab, 3)
-  visit.fire(100, 199)
-  visit.wait_until(560)
+  fire(tab, 100, 199)
+  wait_until(tab, 560)
   tab.press("d")
   expect counts(tab) == [80, 0, 20, 300] and shown_notch(tab) == 3
   expect shown_lock(tab) == "The key is locked, since the ruby is full."
@@ -258,7 +249,7 @@ test "the reason for a lock doesn't move the buttons below it" {
   tab = open_screen(width, height, has_touch: false)
   choose_room(tab, "The Winding Key")
   before = tab.bounding_box("Hold to hurry").y
-  fire(tab, after: 0s, hold: 100ms)
+  fire(tab, 1, 10)
   expect shown_lock(tab) == locked_by_light
   expect tab.bounding_box("Hold to hurry").y.is_near(before, 0.1)
 }
@@ -300,10 +291,10 @@ test "taps turn a free key and start over while another finger hurries, but leav
   double_press(tab, :finger(1), clockwise)
   expect shown_notch(tab) == 3
 
-  // This fires at ticks 100 to 139, and taps at about tick 260.
+  // The tap comes at about tick 260.
   tab.press("s")
   tab.set_frame_rate(100)
-  fire(tab, after: 990ms, hold: 400ms)
+  fire(tab, 100, 139)
   tab.set_frame_rate(10)
   put_down(tab, :finger(1), hurry)
   wait(300ms)
@@ -350,16 +341,15 @@ test "a click turns the key by one notch, though Space is let go during it" {
 }
 
 test "starting over keeps the marks of light that landed after the key had moved on" {
-  var visit = visit_winding_key()
-  tab = visit.tab
+  tab = open_tick_by_tick("The Winding Key")
   turn(tab, 3)
-  visit.fire(100, 139)
-  visit.wait_until(450)
+  fire(tab, 100, 139)
+  wait_until(tab, 450)
   turn(tab, 1)
-  visit.fire(460, 499)
+  fire(tab, 460, 499)
 
   // Only the first 13 bits have landed.
-  visit.start_over()
+  tab.press("s")
   expect shown_notch(tab) == 4 and tab.count(css(".mark")) == 0 and standings(tab) == ([], ["3"])
   turn(tab, -1)
   expect rim(tab, "collected") == [mark(100, 112)] and tab.count(css(".mark")) == 1
