@@ -1,8 +1,8 @@
 import test_tabs { BrowserTab, css, role, wait }
 import ./designs { designs }
 import ./player {
-  choose_room, counts, double_press, fill_first_room, fire, fire_button, now, open_game,
-  open_screen, shown_notch,
+  choose_room, counts, double_press, fill_first_room, fire, fire_button, middle, now, open_game,
+  open_screen, press, shown_notch,
 }
 
 with test_tabs
@@ -40,6 +40,14 @@ test "the watch and its button fit on the screen together" {
   (watch, button) = (tab.bounding_box(css(".board")), tab.bounding_box(fire_button))
   expect not watch.overlaps(button)
   expect max(watch.y + watch.height, button.y + button.height) <= F64(height)
+}
+
+test "a phone of 568×320 opens with the red button below the screen, and the watch still fires" {
+  set_time_limit(120s)
+  tab = open_screen(568, 320)
+  expect not is_in_sight(tab, fire_button, 320)
+  press(tab, :finger(1), middle(tab, css(".board")), hold: 100ms)
+  expect counts(tab) == [0, 0, 10, 390]
 }
 
 test "the watch, the fire button and the key's buttons are in sight together" {

@@ -1,5 +1,8 @@
 import test_tabs { css, wait }
-import ./player { attribute, fire, mark, open_game }
+import ./player {
+  attribute, choose_room, counts, fire, mark, open_game, open_tick_by_tick, rim, shown_notch,
+  standings, turn, wait_until,
+}
 
 with test_tabs
 
@@ -26,6 +29,20 @@ test "a firing is marked in red, and then in gold or gray" {
   expect tab.count(css(".mark")) == 2
   expect attribute(tab, ".mark-lost", "d") == mark(201, 296)
   expect attribute(tab, ".mark-collected", "d") == mark(297, 350)
+}
+
+test "choosing the present room keeps its notch and its marks, and leaving it clears them" {
+  tab = open_tick_by_tick("The Winding Key")
+  turn(tab, 3)
+  fire(tab, 100, 139)
+  wait_until(tab, 600)
+  choose_room(tab, "The Winding Key")
+  expect counts(tab) == [0, 0, 0, 400] and shown_notch(tab) == 3
+  expect rim(tab, "collected") == [mark(100, 139)] and tab.count(css(".mark")) == 1
+
+  choose_room(tab, "The Periscope")
+  choose_room(tab, "The Winding Key")
+  expect shown_notch(tab) == 0 and tab.count(css(".mark")) == 0 and standings(tab) == ([], [])
 }
 
 // From II to IV.

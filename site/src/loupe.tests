@@ -1,5 +1,7 @@
 import test_tabs { becomes_true, css, wait }
-import ./player { attribute, choose_room, counts, fire, open_game, shown_notch, standings, turn }
+import ./player {
+  attribute, choose_room, counts, fire, open_game, shown_notch, shows_hint, standings, turn,
+}
 
 with test_tabs
 
@@ -33,6 +35,23 @@ test "after the first room, the hint has to be asked for" {
   // Space fires, and doesn't press the button that was last clicked.
   tab.press("space")
   expect tab.attribute("Hint", "aria-pressed") == "true"
+}
+
+test "the player's choice about the hint holds in every room, until a reload" {
+  tab = open_game()
+  tab.press("h")
+  expect not shows_hint(tab)
+  choose_room(tab, "The Pendulum")
+  choose_room(tab, "The First Mirror")
+  expect not shows_hint(tab)
+
+  tab.press("h")
+  choose_room(tab, "The Ratchet")
+  expect shows_hint(tab)
+
+  tab.press("h")
+  tab.reload()
+  expect tab.texts(css("hgroup h2")) == ["The First Mirror"] and shows_hint(tab)
 }
 
 test "case 6: the hint names the tested notch, and has a gold band only there" {

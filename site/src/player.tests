@@ -133,6 +133,13 @@ pub fn load_old_save(tab: BrowserTab, wastes: [Int]) {
   tab.reload()
 }
 
+// Whether the hint is on, which its button and the watch have to agree about.
+pub fn shows_hint(tab: BrowserTab) -> Bool {
+  is_drawn = tab.count(css(".forecast")) == 1
+  expect tab.attribute("Hint", "aria-pressed") == "{is_drawn}"
+  is_drawn
+}
+
 pub fn turn(tab: BrowserTab, notches: Int) {
   for _ in 0..notches.abs() {
     tab.press(if notches > 0 { "d" } else { "a" })

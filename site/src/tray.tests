@@ -1,5 +1,8 @@
-import test_tabs { BrowserTab, css, wait }
-import ./player { attribute, choose_room, counts, fire, load_old_save, open_game, turn }
+import test_tabs { BrowserTab, css, role, wait }
+import ./player {
+  attribute, choose_room, clockwise, counts, fire, load_old_save, now, open_game, open_tick_by_tick,
+  shown_notch, shows_hint, turn, wait_until,
+}
 import ./samples { dreamed }
 
 with test_tabs
@@ -79,6 +82,30 @@ test "opening the tray cuts the ribbon and stops the clock" {
   expect counts(tab) == [0, 0, 50, 350] and attribute(tab, ".hand", "transform") != hand
 }
 
+test "the help cuts the ribbon, stops the clock and keeps the letter keys from the game" {
+  tab = open_tick_by_tick("The Winding Key")
+  wait_until(tab, 99)
+  tab.key_down("space")
+  wait_until(tab, 119)
+  tab.press("?")
+  tab.key_up("space")
+  wait(10s)
+  tab.press("d")
+  tab.press("h")
+  tab.press("escape")
+  wait(1s)
+  expect now(tab) == 219 and counts(tab) == [0, 0, 20, 380]
+  expect shown_notch(tab) == 0 and not shows_hint(tab)
+
+  // That light had locked the key, but now it's free.
+  tab.press("s")
+  expect tab.is_enabled(clockwise)
+  tab.press("?")
+  tab.press("d")
+  tab.press("escape")
+  expect shown_notch(tab) == 0
+}
+
 test "light doesn't follow the player into another room" {
   tab = open_game()
   fire(tab, 301, 400)
@@ -99,11 +126,12 @@ test "two tabs that are played at once keep each other's records" {
   expect heading(first) == ["Room 3", "The Ratchet"]
 }
 
-test "progress that can't be read starts the game afresh" {
+test "progress that can't be read starts the game afresh, with no notice" {
   tab = open_game()
   tab.store(:local, "progress", "[oops")
   tab.reload()
   expect heading(tab) == ["Room 1", "The First Mirror"]
+  expect tab.count(role(:alert)) == 0 and tab.count(css(".notices span")) == 0
 }
 
 test "the rooms with a key follow Grand Complication" {

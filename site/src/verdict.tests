@@ -1,5 +1,5 @@
 import test_tabs { css, wait }
-import ./player { angle, attribute, counts, fire, fire_button, mark, open_game }
+import ./player { angle, attribute, choose_room, counts, fire, fire_button, mark, open_game }
 
 with test_tabs
 
@@ -14,6 +14,32 @@ test "the verdict goes by the waste" {
   wait(6s)
   expect tab.texts(css("h3")) == [title] and counts(tab) == tally
   expect tab.count(css(".verdict .earned")) == gems
+}
+
+test "a ruby with waste offers Next room, but a cloudy one gives Try again the focus" {
+  (first, title, tally, waste, focused) = each(
+    (281, "Bright", [104, 16], "Waste 14%", "Next room"),
+    (101, "Cloudy", [104, 196], "Waste 66%", "Try again"),
+  )
+  tab = open_game()
+  fire(tab, first, 400)
+  wait(6s)
+  expect tab.texts(css("h3")) == [title] and counts(tab)[..2] == tally
+  expect tab.texts(css(".goal span"))[1] == waste
+  expect tab.is_visible("Next room") and tab.is_focused(focused)
+  expect tab.texts(css(".verdict p"))
+    == ["Fire only while the hand is on gold. A flawless ruby wastes 5% at most."]
+}
+
+test "when all the light is lost in a room with a key, the verdict suggests another notch" {
+  tab = open_game()
+  choose_room(tab, "The Winding Key")
+  fire(tab, 1, 400)
+  wait(6s)
+  expect tab.texts(css("h3")) == ["Out of light"] and counts(tab) == [0, 400, 0, 0]
+  expect tab.texts(css(".verdict p"))
+    == ["None of it reached the ruby. Try another notch, or another part of the rim."]
+  expect tab.is_focused("Try again") and not tab.is_visible("Next room")
 }
 
 test "there's no verdict while light is still traveling" {
