@@ -1,9 +1,7 @@
-import icons { Icon }
-import widgets/dialog
 import widgets/shortcuts { Command }
 import ./attempt { Way }
 import ./ledger { Grade }
-import ./presses { Button }
+import ./sheet { Sheet }
 
 pub type Shortcut = turn(Way) | start_over | hint | tray | help
 
@@ -17,11 +15,7 @@ pub const commands: List<Command<Shortcut>> = [
 ]
 
 pub view Help(on.close) {
-  <dialog.Dialog aria-label="The jeweler's dream" on.close={on.close()}>
-    <header>
-      <h2>"The jeweler's dream"</h2>
-      <Button shields aria-label="Close" on.press={on.close()}><Icon name={icons.x}/></Button>
-    </header>
+  <Sheet title="The jeweler's dream" on.close={on.close()}>
     <p>
       <b>"Light crawls here. "</b>
       "Hold the red button, the watch or Space to let out a ribbon, and let go to cut it. Each bit "
@@ -46,5 +40,5 @@ pub view Help(on.close) {
       "{Grade.bright.most_waste}% of what you let out, and flawless at {Grade.flawless.most_waste}%."
     </p>
     <shortcuts.Sheet commands={commands}/>
-  </dialog.Dialog>
+  </Sheet>
 }

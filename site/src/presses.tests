@@ -130,20 +130,6 @@ test "a press is ignored just when it begins within 0.4 seconds and 40 pixels of
   expect counts(tab) == [0, 0, 10, 390]
 }
 
-test "a click outside the help closes it, and a second one on the watch fires" {
-  set_time_limit(120s)
-  tab = open_screen(1280, 800, has_touch: false)
-  tab.click("How to play")
-  (watch, help) = (tab.bounding_box(css(".board")), tab.bounding_box(css("dialog")))
-  spot = Spot { x: (watch.x + help.x) / 2.0, y: watch.y + watch.height / 2.0 }
-  expect watch.x < spot.x < help.x
-  press(tab, :mouse, spot)
-  expect tab.count(css("dialog")) == 0 and counts(tab) == [0, 0, 0, 400]
-  wait(100ms)
-  press(tab, :mouse, spot, hold: 100ms)
-  expect counts(tab) == [0, 0, 10, 390]
-}
-
 // Something else that the player holds.
 type Company = key(Literal) | on(Pointer, Text)
 

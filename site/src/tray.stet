@@ -1,11 +1,11 @@
 // The name of the room, and the tray from which to choose another.
 import icons { Icon }
-import widgets/dialog
 import ./game
 import ./ledger { grade }
 import ./miniature { Miniature }
 import ./presses { Button }
 import ./rooms { designed_count }
+import ./sheet { Sheet }
 import ./verdict { Gems }
 
 pub view RoomHeading() {
@@ -20,17 +20,13 @@ pub view RoomHeading() {
 }
 
 pub view Tray(on.close) {
-  <dialog.Dialog aria-label="The jeweler's tray" class="wide-sheet" on.close={on.close()}>
-    <header>
-      <h2>"The jeweler's tray"</h2>
-      <Button shields aria-label="Close" on.press={on.close()}><Icon name={icons.x}/></Button>
-    </header>
+  <Sheet title="The jeweler's tray" class="wide-sheet" on.close={on.close()}>
     <div class="tray">
       for number in 1..=game.records.first_unfilled(designed_count + 1) {
         <Slot number={number} on.choose={on.close()}/>
       }
     </div>
-  </dialog.Dialog>
+  </Sheet>
 }
 
 view Slot(number: Int, on.choose) {

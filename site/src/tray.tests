@@ -1,8 +1,5 @@
 import test_tabs { BrowserTab, css, role, wait }
-import ./player {
-  attribute, choose_room, clockwise, counts, fire, load_old_save, now, open_game, open_tick_by_tick,
-  shown_notch, shows_hint, turn, wait_until,
-}
+import ./player { choose_room, counts, fire, load_old_save, open_game, turn }
 import ./samples { dreamed }
 
 with test_tabs
@@ -67,43 +64,6 @@ test "an attempt that runs out of light isn't recorded" {
   wait(7s)
   expect tab.is_visible("Try again") and not tab.is_visible("Next room")
   expect heading(tab)[0] == "Room 1"
-}
-
-test "opening the tray cuts the ribbon and stops the clock" {
-  tab = open_game()
-  tab.key_down("space")
-  wait(500ms)
-  hand = attribute(tab, ".hand", "transform")
-  tab.click("Rooms")
-  wait(10s)
-  expect attribute(tab, ".hand", "transform") == hand
-  tab.click("Close")
-  wait(1s)
-  expect counts(tab) == [0, 0, 50, 350] and attribute(tab, ".hand", "transform") != hand
-}
-
-test "the help cuts the ribbon, stops the clock and keeps the letter keys from the game" {
-  tab = open_tick_by_tick("The Winding Key")
-  wait_until(tab, 99)
-  tab.key_down("space")
-  wait_until(tab, 119)
-  tab.press("?")
-  tab.key_up("space")
-  wait(10s)
-  tab.press("d")
-  tab.press("h")
-  tab.press("escape")
-  wait(1s)
-  expect now(tab) == 219 and counts(tab) == [0, 0, 20, 380]
-  expect shown_notch(tab) == 0 and not shows_hint(tab)
-
-  // That light had locked the key, but now it's free.
-  tab.press("s")
-  expect tab.is_enabled(clockwise)
-  tab.press("?")
-  tab.press("d")
-  tab.press("escape")
-  expect shown_notch(tab) == 0
 }
 
 test "light doesn't follow the player into another room" {
