@@ -1,11 +1,11 @@
 import browser
 import icons { Icon }
-import widgets/shortcuts
 import ./board { Board }
 import ./controls { Controls }
 import ./game
 import ./gauges { Gauges }
-import ./help { Help, Shortcut }
+import ./help { Help }
+import ./keyboard { Shortcut }
 import ./levers
 import ./loupe
 import ./notice { NoticeArea }
@@ -19,7 +19,6 @@ import ./winding_key { WindingKey }
 type Sheet = tray | help
 
 var sheet: Sheet? = none
-var listener = shortcuts.Listener()
 
 fn show(sheet: Sheet?) {
   @sheet = sheet
@@ -36,29 +35,6 @@ fn obey(shortcut: Shortcut) {
   }
 }
 
-fn press_key(event: KeyEvent) {
-  if not event.repeat and @listener.press(event, help.commands) is some(shortcut) {
-    return obey(shortcut)
-  }
-
-  if game.is_over {
-    // A key that's still down from firing mustn't press the button that has just been given the
-    // focus.
-    if event.repeat and event.key is " " | "Enter" { event.prevent_default() }
-    return
-  }
-
-  match event.key {
-    " " => {
-      // Otherwise letting go could press whichever button was last used.
-      if document.get_element_by_id("fire") is some(button) { button.focus(prevent_scroll: true) }
-      levers.press_key(event, :fire)
-    }
-    "ArrowRight" => levers.press_key(event, :hurry)
-    else => return
-  }
-}
-
 // The clock doesn't wait for a player who has scrolled down to a button.
 task show_watch {
   restart on game.starts, game.is_over
@@ -71,8 +47,11 @@ task show_watch {
 view Page() {
   <main
     class="dark"
-    on.keydown={press_key(event)}
-    on.keyup={levers.release_key(event)}
+    on.keydown={match keyboard.shortcut_for(event) {
+      some(shortcut) => obey(shortcut)
+      none => keyboard.press(event)
+    }}
+    on.keyup={keyboard.release(event)}
     on.pointerup={levers.release(:pointer(event.id))}
     on.pointercancel={levers.release(:pointer(event.id))}
   >

@@ -1,4 +1,4 @@
-import test_tabs { BrowserTab, css, role, wait }
+import test_tabs { BrowserTab, css, wait }
 import ./designs { designs }
 import ./player {
   choose_room, counts, double_press, fill_first_room, fire, fire_button, middle, now, open_game,
@@ -12,24 +12,6 @@ test "the first room's mirror turns by fifteen degrees a second" {
   expect tab.attribute(css(".mirror"), "transform") == "translate(24.0 108.0) rotate(76.00)"
   wait(2s)
   expect tab.attribute(css(".mirror"), "transform") == "translate(24.0 108.0) rotate(106.00)"
-}
-
-test "each key in the help does what it says" {
-  tab = open_game()
-  fire(tab, 1, 100)
-  tab.press("s")
-  expect counts(tab) == [0, 0, 0, 400]
-  tab.press("h")
-  expect tab.attribute("Hint", "aria-pressed") == "false"
-  tab.press("r")
-  expect tab.is_visible(role(:dialog, "The jeweler's tray"))
-  tab.press("escape")
-  tab.press("?")
-  expect tab.is_visible(role(:dialog, "The jeweler's dream"))
-  expect tab.is_visible("Some rooms have a key.") and tab.is_visible("Turn the key a notch back")
-  tab.press("escape")
-  fire(tab, 11, 30)
-  expect counts(tab) == [0, 0, 20, 380]
 }
 
 test "the watch and its button fit on the screen together" {

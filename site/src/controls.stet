@@ -1,7 +1,8 @@
 // The controls of an attempt that's under way.
 import icons { Icon }
 import ./game
-import ./levers { HoldButton }
+import ./keyboard
+import ./levers { Lever }
 import ./loupe { LoupeButton }
 import ./presses { Button }
 import ./winding_key { WindingKey }
@@ -45,4 +46,19 @@ pub view Controls() {
       "Try a long ribbon. The rim turns gold at the times that worked, and stays marked when you start over."
     }
   </p>
+}
+
+// Only presses are heard here, since the page hears every release. The empty `on.pointermove` makes
+// the element follow a pointer that's let go outside the window.
+view HoldButton(lever: Lever, children: view(), ...button) {
+  <button
+    type="button"
+    on.pointerdown={levers.press(event, lever)}
+    on.pointermove={}
+    on.contextmenu.prevent={}
+    on.keydown.enter={keyboard.hold(event, lever)}
+    ...
+  >
+    children()
+  </button>
 }

@@ -1,18 +1,7 @@
-import widgets/shortcuts { Command }
-import ./attempt { Way }
+import widgets/shortcuts
+import ./keyboard { commands }
 import ./ledger { Grade }
 import ./sheet { Sheet }
-
-pub type Shortcut = turn(Way) | start_over | hint | tray | help
-
-pub const commands: List<Command<Shortcut>> = [
-  Command { id: Shortcut.turn(:clockwise), label: "Turn the key a notch clockwise", keys: "d" },
-  Command { id: Shortcut.turn(:back), label: "Turn the key a notch back", keys: "a" },
-  Command { id: Shortcut.start_over, label: "Start over", keys: "s" },
-  Command { id: Shortcut.hint, label: "Show or hide the hint", keys: "h" },
-  Command { id: Shortcut.tray, label: "Choose a room", keys: "r" },
-  Command { id: Shortcut.help, label: "Read this again", keys: "?" },
-]
 
 pub view Help(on.close) {
   <Sheet title="The jeweler's dream" on.close={on.close()}>

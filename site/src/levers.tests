@@ -1,8 +1,5 @@
 import test_tabs { css, wait }
-import ./player {
-  angle, back, choose_room, clockwise, counts, fill_first_room, fire, fire_button, open_game,
-  shown_notch, shows_hint, wait_until,
-}
+import ./player { angle, counts, fire, fire_button, open_game }
 
 with test_tabs
 
@@ -21,54 +18,6 @@ test "the button and the picture let out light while they're held, wherever they
 test "a right click, which may never be followed by a release, holds nothing" {
   expect grip_of(PointerEvent { id: 4, button: 2 }) is none
   expect grip_of(PointerEvent { id: 4 }) == Grip.pointer(4)
-}
-
-test "Space and Enter both hold the button" {
-  tab = open_game()
-  key = each("space", "enter")
-  tab.focus(fire_button)
-  tab.key_down(key)
-  wait(200ms)
-  tab.key_repeat(key)
-  wait(100ms)
-  tab.key_up(key)
-  wait(500ms)
-  expect counts(tab) == [0, 0, 30, 370]
-}
-
-test "at a verdict Space presses the focused button, and a second Space fires at once" {
-  tab = open_game()
-  fill_first_room(tab)
-  tab.press("space")
-  expect tab.texts(css("hgroup h2")) == ["The Pendulum"]
-  fire(tab, 1, 20)
-  expect counts(tab) == [0, 0, 20, 380]
-}
-
-test "during an attempt Space fires, whichever of the panel's buttons has the focus" {
-  tab = open_game()
-  choose_room(tab, "The Master Key")
-  wait_until(tab, 100)
-  tab.focus(
-    each(clockwise, back, "Hold to hurry", "Start over", "Hint", "Rooms", "How to play", "Sound")
-  )
-  fire(tab, 101, 120)
-  expect counts(tab) == [0, 0, 20, 380] and tab.is_focused(fire_button)
-  expect shown_notch(tab) == 0 and not shows_hint(tab) and tab.count(css("dialog")) == 0
-  expect tab.attribute("Sound", "aria-pressed") == "false"
-}
-
-test "Space fires nothing while Ctrl, Alt or Meta is down" {
-  tab = open_game()
-  for i, modifier in ["ctrl", "alt", "meta"] {
-    tab.key_down(modifier)
-    fire(tab, 20 * i + 1, 20 * i + 20)
-    tab.key_up(modifier)
-    expect (modifier, counts(tab)) == (modifier, [0, 0, 0, 400])
-  }
-
-  fire(tab, 61, 80)
-  expect counts(tab) == [0, 0, 20, 380]
 }
 
 test "two holds at once make one ribbon, which the last to let go cuts" {

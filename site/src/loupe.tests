@@ -31,10 +31,6 @@ test "after the first room, the hint has to be asked for" {
   expect tab.count(css(".forecast, .window")) == 0
   tab.click("Hint")
   expect tab.count(css(".forecast, .window")) == 2
-
-  // Space fires, and doesn't press the button that was last clicked.
-  tab.press("space")
-  expect tab.attribute("Hint", "aria-pressed") == "true"
 }
 
 test "the player's choice about the hint holds in every room, until a reload" {

@@ -153,6 +153,17 @@ pub fn shown_notch(tab: BrowserTab) -> Int {
   on_mirror.first()?.to_int() else panic("the mirror shows no notch")
 }
 
+pub const locked_by_light =
+  "The key is locked while light is on its way to the brass mirror, or passing it."
+
+// What the page says about the key, if its buttons are dimmed.
+pub fn shown_lock(tab: BrowserTab) -> Text? {
+  expect tab.is_disabled(back) == tab.is_disabled(clockwise)
+  says = tab.texts(css(".key p")).join("")
+  expect says.contains("locked") == tab.is_disabled(back)
+  if tab.is_disabled(back) { says } else { none }
+}
+
 // The arc of a mark on the rim for both of these ticks, and all those between.
 pub fn mark(first: Int, last: Int) -> Text { arc(first, last + 1, 374.0) }
 

@@ -1,22 +1,11 @@
-import test_tabs { BrowserTab, css, wait }
+import test_tabs { css, wait }
 import ./player {
   angle, attribute, back, choose_room, clockwise, counts, double_press, fire, fire_button, lift,
-  mark, middle, open_game, open_screen, open_tick_by_tick, press, put_down, rim, shown_notch,
-  standings, turn, wait_until,
+  locked_by_light, mark, middle, open_game, open_screen, open_tick_by_tick, press, put_down, rim,
+  shown_lock, shown_notch, standings, turn, wait_until,
 }
 
 with test_tabs
-
-const locked_by_light =
-  "The key is locked while light is on its way to the brass mirror, or passing it."
-
-// What the page says about the key, if its buttons are dimmed.
-fn shown_lock(tab: BrowserTab) -> Text? {
-  expect tab.is_disabled(back) == tab.is_disabled(clockwise)
-  says = tab.texts(css(".key p")).join("")
-  expect says.contains("locked") == tab.is_disabled(back)
-  if tab.is_disabled(back) { says } else { none }
-}
 
 test "the buttons turn the brass mirror at once, on top of its clockwork" {
   tab = open_game()
@@ -86,16 +75,6 @@ test "an empty lantern locks the key, and says so" {
   expect shown_lock(tab) == "The key is locked, since the lantern is empty."
   tab.click("Try again")
   expect shown_notch(tab) == 0
-}
-
-test "a key that's held down through the lock doesn't turn when the lock opens" {
-  tab = open_game()
-  choose_room(tab, "The Winding Key")
-  fire(tab, 1, 10)
-  tab.key_down("d")
-  wait(6s)
-  tab.key_repeat("d")
-  expect shown_notch(tab) == 0 and shown_lock(tab) is none
 }
 
 test "case 5: each notch keeps its own marks, and starting over keeps them all" {
