@@ -190,11 +190,11 @@ from pictures of the built site, which a page test can't read.
 | The proofs about circles | contact |
 | The rooms | designs, dream, rooms |
 | What to draw and play, as plain functions | shapes, ribbon, marks, reel, tune |
-| The state | game, levers, presses, replay, loupe, sound |
+| The state | game, keyboard, levers, button, shield, replay, loupe, sound |
 | The watch | board, watch_case, pieces, light, dial |
-| The rest of the page | app, gauges, controls, winding_key, verdict, tray, miniature, help, notice |
+| The rest of the page | app, gauges, controls, winding_key, verdict, sheet, tray, miniature, help, notice |
 
-Draw a new button with `presses.Button`, since a plain one loses taps under another finger and
+Draw a new button with `button.Button`, since a plain one loses taps under another finger and
 answers the second half of a double tap.
 
 It uses Stet's look, icons, dialog, notices and shortcuts. Space and → are handled by hand, since

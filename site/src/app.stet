@@ -1,6 +1,7 @@
 import browser
 import icons { Icon }
 import ./board { Board }
+import ./button { Button }
 import ./controls { Controls }
 import ./game
 import ./gauges { Gauges }
@@ -9,7 +10,6 @@ import ./keyboard { Shortcut }
 import ./levers
 import ./loupe
 import ./notice { NoticeArea }
-import ./presses { Button }
 import ./replay { Scrubber }
 import ./sound { SoundButton }
 import ./tray { RoomHeading, Tray }

@@ -1,10 +1,10 @@
 // The controls of an attempt that's under way.
 import icons { Icon }
+import ./button { Button }
 import ./game
 import ./keyboard
 import ./levers { Lever }
 import ./loupe { LoupeButton }
-import ./presses { Button }
 import ./winding_key { WindingKey }
 
 pub view Controls() {
@@ -28,7 +28,7 @@ pub view Controls() {
     <HoldButton lever={:hurry} aria-pressed={game.is_hurrying}>
       <Icon name={icons.fast_forward}/>"Hold to hurry"
     </HoldButton>
-    <Button shields on.press={game.start_over()}>
+    <Button raises_shield on.press={game.start_over()}>
       <Icon name={icons.rotate_ccw}/>"Start over"
     </Button>
     <LoupeButton/>

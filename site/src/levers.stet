@@ -1,5 +1,5 @@
 // The controls that work for as long as they're held.
-import ./presses
+import ./shield
 
 pub type Lever = fire | hurry
 
@@ -16,7 +16,7 @@ fn grip_of(event: PointerEvent) -> Grip? {
 }
 
 pub fn press(event: PointerEvent, lever: Lever) {
-  if grip_of(event) is some(grip) and not presses.is_double(event) { hold(grip, lever) }
+  if grip_of(event) is some(grip) and not shield.blocks(event) { hold(grip, lever) }
 }
 
 pub fn hold(grip: Grip, lever: Lever) { @grips[grip] = lever }

@@ -1,9 +1,9 @@
 // The jeweler's loupe is a hint. It shows the path that light would take if it were fired now, each
 // mirror as that light would find it, and the room's tested firing and notch.
 import icons { Icon }
+import ./button { Button }
 import ./dial { arc }
 import ./game
-import ./presses { Button }
 import ./reel { traced }
 import ./shapes { line, placement }
 import ./thread { follow }

@@ -1,7 +1,7 @@
 // Stet's notice that a save failed. It takes the title's place, since that's the one thing on a
 // small screen that the player can do without.
 import notices { Notices }
-import ./presses { Button }
+import ./button { Button }
 
 pub view NoticeArea() {
   <Notices status class="notices">

@@ -1,10 +1,10 @@
 // Plays a finished attempt again and again, with the threads that reached the ruby in gold.
 import icons { Icon }
+import ./button { Button }
 import ./clockwork { ticks_per_second }
 import ./game
 import ./light { Light }
 import ./marks { marks }
-import ./presses { Button }
 import ./reel { Reel, thinned, traced }
 import ./shapes { line }
 

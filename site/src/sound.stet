@@ -1,8 +1,8 @@
 import browser
 import icons { Icon }
 import storage
+import ./button { Button }
 import ./game
-import ./presses { Button }
 import ./tune { Note, notes }
 
 live is_on = storage.slot("sound", true)

@@ -1,9 +1,9 @@
 // The name of the room, and the tray from which to choose another.
 import icons { Icon }
+import ./button { Button }
 import ./game
 import ./ledger { grade }
 import ./miniature { Miniature }
-import ./presses { Button }
 import ./rooms { designed_count }
 import ./sheet { Sheet }
 import ./verdict { Gems }
@@ -33,7 +33,7 @@ view Slot(number: Int, on.choose) {
   live gems = game.records.best(number).map(waste => grade(waste).gems) else 0
 
   <Button
-    shields
+    raises_shield
     class="slot"
     aria-current={number == game.number}
     on.press={

@@ -1,8 +1,8 @@
 // What's shown in place of the controls once an attempt is over.
 import icons { Icon }
+import ./button { Button }
 import ./game
 import ./ledger { Grade, grade }
-import ./presses { Button }
 
 pub view Verdict() {
   live is_full = game.attempt.is_ruby_full()
@@ -28,7 +28,7 @@ pub view Verdict() {
     </p>
     <div class="tools">
       <Button
-        shields
+        raises_shield
         class.chief={not @is_content}
         autofocus={not @is_content}
         on.press={game.start_over()}
@@ -37,7 +37,7 @@ pub view Verdict() {
       </Button>
       if @is_full {
         <Button
-          shields
+          raises_shield
           class.chief={@is_content}
           autofocus={@is_content}
           on.press={game.enter(game.number + 1)}

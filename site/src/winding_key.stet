@@ -1,12 +1,12 @@
 // The key's two buttons, and the row of notches between them. Other rooms draw nothing here.
 import icons { Icon }
 import ./attempt { Lock, Way }
+import ./button { Button }
 import ./clockwork { notch_count }
 import ./game
 import ./levers
 import ./loupe
 import ./marks { standing }
-import ./presses { Button }
 import ./replay
 
 live lock = game.attempt.lock()
