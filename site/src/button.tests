@@ -1,7 +1,7 @@
 import test_tabs { BrowserTab, becomes_true, css, wait }
 import ./player {
-  Pointer, choose_room, clockwise, counts, fill_first_room, fire, fire_button, lift, middle,
-  open_screen, press, put_down, shown_notch,
+  Pointer, choose_room, clockwise, counts, double_press, fill_first_room, fire, fire_button, lift,
+  locked_by_light, middle, open_game, open_screen, press, put_down, shown_lock, shown_notch,
 }
 
 with test_tabs
@@ -54,6 +54,79 @@ test "a press turns a free key by one notch, however it overlaps with anything e
     expect (order, shown_notch(tab)) == (order, 1)
     tab.press("a")
   }
+}
+
+test "turning the key doesn't cut the ribbon, and taps and Enter each turn it once afterward" {
+  set_time_limit(120s)
+  tab = open_game(has_touch: true)
+  choose_room(tab, "The Master Key")
+  wait(1s)
+  tab.finger_down(fire_button, 40.0, 20.0)
+  wait(200ms)
+  tab.finger_down(clockwise, 20.0, 20.0, finger: 2)
+  tab.finger_up(finger: 2)
+  wait(200ms)
+  tab.finger_up()
+  expect shown_notch(tab) == 1 and counts(tab) == [0, 0, 40, 360]
+
+  // Here the browser does send a click.
+  tab.key_down("space")
+  tab.tap(clockwise)
+  tab.key_up("space")
+  expect shown_notch(tab) == 2
+
+  tab.press_in(clockwise, "enter")
+  expect shown_notch(tab) == 3
+  tab.tap(clockwise)
+  expect shown_notch(tab) == 4
+}
+
+test "while another finger hurries, taps turn a free key and start over, but leave a locked key" {
+  set_time_limit(120s)
+  tab = open_screen(412, 915)
+  choose_room(tab, "The Winding Key")
+  hurry = middle(tab, "Hold to hurry")
+  put_down(tab, :finger(1), hurry)
+  press(tab, :finger(2), middle(tab, clockwise))
+  expect shown_notch(tab) == 1 and tab.attribute("Hold to hurry", "aria-pressed") == "true"
+  lift(tab, :finger(1))
+
+  // Only a button that raises the shield counts a double tap once.
+  double_press(tab, :finger(1), clockwise)
+  expect shown_notch(tab) == 3
+
+  // The tap comes at about tick 260.
+  tab.press("s")
+  tab.set_frame_rate(100)
+  fire(tab, 100, 139)
+  tab.set_frame_rate(10)
+  put_down(tab, :finger(1), hurry)
+  wait(300ms)
+  press(tab, :finger(2), middle(tab, clockwise))
+  expect shown_notch(tab) == 3 and shown_lock(tab) == locked_by_light
+  wait(1s)
+  expect shown_notch(tab) == 3 and shown_lock(tab) is none and counts(tab) == [40, 0, 0, 360]
+  press(tab, :finger(2), middle(tab, "Start over"))
+  expect counts(tab) == [0, 0, 0, 400]
+}
+
+test "a press that's down on the key when the lantern opens turns it before light can lock it" {
+  set_time_limit(120s)
+  tab = open_screen(412, 915)
+
+  // In the second room, that light locks the key at once.
+  choose_room(tab, each("The Master Key", "The Winding Key"))
+  wait(1s)
+  put_down(tab, :finger(1), middle(tab, clockwise))
+  wait(100ms)
+  put_down(tab, :finger(2), middle(tab, fire_button))
+  wait(100ms)
+  lift(tab, :finger(1))
+  wait(100ms)
+  lift(tab, :finger(2))
+  expect shown_notch(tab) == 1
+  wait(1s)
+  expect shown_notch(tab) == 1 and counts(tab) == [0, 0, 20, 380]
 }
 
 test "every button answers a tap once while another finger rests on the screen" {

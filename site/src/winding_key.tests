@@ -1,8 +1,7 @@
 import test_tabs { css, wait }
 import ./player {
-  angle, attribute, back, choose_room, clockwise, counts, double_press, fire, fire_button, lift,
-  locked_by_light, mark, middle, open_game, open_screen, open_tick_by_tick, press, put_down, rim,
-  shown_lock, shown_notch, standings, turn, wait_until,
+  angle, attribute, back, choose_room, clockwise, counts, fire, locked_by_light, mark, open_game,
+  open_screen, open_tick_by_tick, rim, shown_lock, shown_notch, standings, turn, wait_until,
 }
 
 with test_tabs
@@ -231,92 +230,6 @@ test "the reason for a lock doesn't move the buttons below it" {
   fire(tab, 1, 10)
   expect shown_lock(tab) == locked_by_light
   expect tab.bounding_box("Hold to hurry").y.is_near(before, 0.1)
-}
-
-test "a finger turns the key by one notch, whatever is holding the lantern open" {
-  set_time_limit(120s)
-  tab = open_game(has_touch: true)
-  choose_room(tab, "The Master Key")
-  wait(1s)
-  tab.finger_down(fire_button, 40.0, 20.0)
-  wait(200ms)
-  tab.finger_down(clockwise, 20.0, 20.0, finger: 2)
-  tab.finger_up(finger: 2)
-  wait(200ms)
-  tab.finger_up()
-  expect shown_notch(tab) == 1 and counts(tab) == [0, 0, 40, 360]
-
-  // Here the browser does send a click.
-  tab.key_down("space")
-  tab.tap(clockwise)
-  tab.key_up("space")
-  expect shown_notch(tab) == 2
-
-  tab.press_in(clockwise, "enter")
-  expect shown_notch(tab) == 3
-  tab.tap(clockwise)
-  expect shown_notch(tab) == 4
-}
-
-test "taps turn a free key and start over while another finger hurries, but leave a locked key" {
-  set_time_limit(120s)
-  tab = open_screen(412, 915)
-  choose_room(tab, "The Winding Key")
-  hurry = middle(tab, "Hold to hurry")
-  put_down(tab, :finger(1), hurry)
-  press(tab, :finger(2), middle(tab, clockwise))
-  expect shown_notch(tab) == 1 and tab.attribute("Hold to hurry", "aria-pressed") == "true"
-  lift(tab, :finger(1))
-  double_press(tab, :finger(1), clockwise)
-  expect shown_notch(tab) == 3
-
-  // The tap comes at about tick 260.
-  tab.press("s")
-  tab.set_frame_rate(100)
-  fire(tab, 100, 139)
-  tab.set_frame_rate(10)
-  put_down(tab, :finger(1), hurry)
-  wait(300ms)
-  press(tab, :finger(2), middle(tab, clockwise))
-  expect shown_notch(tab) == 3 and shown_lock(tab) == locked_by_light
-  wait(1s)
-  expect shown_notch(tab) == 3 and shown_lock(tab) is none and counts(tab) == [40, 0, 0, 360]
-  press(tab, :finger(2), middle(tab, "Start over"))
-  expect counts(tab) == [0, 0, 0, 400]
-}
-
-test "a tap turns the key though another finger lands on the red button before it lifts" {
-  set_time_limit(120s)
-  tab = open_screen(412, 915)
-
-  // In the second room, that light locks the key at once.
-  choose_room(tab, each("The Master Key", "The Winding Key"))
-  wait(1s)
-  put_down(tab, :finger(1), middle(tab, clockwise))
-  wait(100ms)
-  put_down(tab, :finger(2), middle(tab, fire_button))
-  wait(100ms)
-  lift(tab, :finger(1))
-  wait(100ms)
-  lift(tab, :finger(2))
-  expect shown_notch(tab) == 1
-  wait(1s)
-  expect shown_notch(tab) == 1 and counts(tab) == [0, 0, 20, 380]
-}
-
-test "a click turns the key by one notch, though Space is let go during it" {
-  set_time_limit(120s)
-  tab = open_screen(1280, 800, has_touch: false)
-  choose_room(tab, "The Master Key")
-  wait(1s)
-  tab.key_down("space")
-  wait(300ms)
-  put_down(tab, :mouse, middle(tab, clockwise))
-  wait(40ms)
-  tab.key_up("space")
-  wait(40ms)
-  lift(tab, :mouse)
-  expect shown_notch(tab) == 1
 }
 
 test "starting over keeps the marks of light that landed after the key had moved on" {
