@@ -140,7 +140,7 @@ test "light that will come back to the brass locks the key between its two bounc
   expect attempt.lock() is none and attempt.tally() == Tally { traveling: 1 }
 }
 
-// The ticket's own words, apart from `Room.on_notch`.
+// Each notch adds 15° to the brass mirror. This is kept apart from `Room.on_notch`, which it checks.
 fn wound_by_hand(room: Room, notch: Int) -> Room {
   mirrors = room.mirrors.map(it => Mirror {
     ..it,

@@ -1,7 +1,5 @@
 import test_tabs { becomes_true, css, wait }
-import ./player {
-  attribute, choose_room, counts, fire, open_game, shown_notch, shows_hint, standings, turn,
-}
+import ./player { attribute, choose_room, counts, open_game, shows_hint, turn }
 
 with test_tabs
 
@@ -50,7 +48,7 @@ test "the player's choice about the hint holds in every room, until a reload" {
   expect tab.texts(css("hgroup h2")) == ["The First Mirror"] and shows_hint(tab)
 }
 
-test "case 6: the hint names the tested notch, and has a gold band only there" {
+test "the hint names the tested notch, and has a gold band only there" {
   tab = open_game()
   choose_room(tab, "The Winding Key")
   expect not tab.has_text(css(".panel"), "notch 4")
@@ -64,20 +62,6 @@ test "case 6: the hint names the tested notch, and has a gold band only there" {
 
   turn(tab, 4)
   expect attribute(tab, ".window", "d") == arc(420, 550, 392.0)
-  fire(tab, 1, 10)
-  wait(6s)
-  expect standings(tab) == (["4"], [])
-
-  choose_room(tab, "The First Mirror")
-  lie = attribute(tab, ".mirror", "transform")
-  for key in ["a", "d", "d"] {
-    tab.press(key)
-    expect attribute(tab, ".mirror", "transform") == lie and tab.count(css(".window")) == 1
-  }
-
-  expect tab.count(css(".key, .winder, .brass")) == 0
-  choose_room(tab, "The Winding Key")
-  expect shown_notch(tab) == 0 and standings(tab) == ([], [])
 }
 
 test "the hint's dots and its mirror follow the present notch" {

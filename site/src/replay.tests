@@ -107,7 +107,7 @@ test "without a key, the rim keeps the finished attempt's marks throughout the r
   expect rim(tab, "lost") == [mark(251, 296)] and rim(tab, "collected") == [mark(297, 380)]
 }
 
-test "case 4: the replay shows the brass mirror, its notch and the rim as they were" {
+test "the replay shows the brass mirror, its notch and the rim as they were" {
   tab = open_tick_by_tick("The Winding Key")
   turn(tab, 3)
   fire(tab, 100, 139)

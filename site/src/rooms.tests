@@ -103,7 +103,7 @@ fn windows(room: Room) -> List<(Int, Int)> {
   found
 }
 
-test "case 1: in The Winding Key, only notches 3 and 4 reach the ruby" {
+test "in The Winding Key, only notches 3 and 4 reach the ruby" {
   notch = each(0..12)
   found = windows(opened(13).room.on_notch(notch))
   match notch {

@@ -121,7 +121,7 @@ test "the dreams follow the last room, and the tray offers one more than have be
   expect tab.is_visible("Dream No. 2") and tab.count(css(".tray button")) == 20
 }
 
-test "case 7: an old save opens on The Winding Key, and its dreams keep their bests" {
+test "an old save opens on The Winding Key, and its dreams keep their bests" {
   set_time_limit(120s)
   tab = open_game()
   load_old_save(tab, List.filled(12, 9) + [20, 3])

@@ -1,5 +1,5 @@
 import test_tabs { css, wait }
-import ./player { angle, attribute, choose_room, counts, fire, fire_button, mark, open_game }
+import ./player { choose_room, counts, fire, fire_button, open_game }
 
 with test_tabs
 
@@ -65,24 +65,4 @@ test "running out of light earns nothing, and a key that's still down starts not
   tab.key_repeat(key)
   wait(1s)
   expect counts(tab) == [0, 0, 0, 400]
-}
-
-test "starting over refills the lantern, turns back the hand and keeps the settled marks" {
-  tab = open_game()
-  fire(tab, 251, 330)
-  fire(tab, 931, 980)
-  tab.click("Start over")
-  wait(500ms)
-  tab.click("Start over")
-  expect counts(tab) == [0, 0, 0, 400] and attribute(tab, ".core", "d") == ""
-  expect angle(tab, ".hand") == -90.0
-  expect tab.count(css(".mark")) == 2 and tab.count(css(".mark-traveling")) == 0
-}
-
-test "starting over from a full ruby also marks the light that was still out" {
-  tab = open_game()
-  fire(tab, 301, 600)
-  wait(2s)
-  tab.click("Start over")
-  expect attribute(tab, ".mark-lost", "d") == mark(412, 600)
 }

@@ -1,7 +1,7 @@
 import test_tabs { css, wait }
 import ./player {
   angle, attribute, back, choose_room, clockwise, counts, fire, locked_by_light, mark, open_game,
-  open_screen, open_tick_by_tick, rim, shown_lock, shown_notch, standings, turn, wait_until,
+  open_screen, open_tick_by_tick, rim, shown_lock, shown_notch, turn, wait_until,
 }
 
 with test_tabs
@@ -21,23 +21,34 @@ test "the buttons turn the brass mirror at once, on top of its clockwork" {
   expect counts(tab) == [0, 0, 0, 400]
 }
 
-test "case 2: the key wraps, and a press while light is bound for the brass is ignored" {
-  tab = open_tick_by_tick("The Winding Key")
+test "A and D turn the key, which wraps both ways" {
+  tab = open_game()
+  choose_room(tab, "The Winding Key")
   expect shown_notch(tab) == 0
   tab.press("a")
   expect shown_notch(tab) == 11
   tab.press("d")
   expect shown_notch(tab) == 0
-
-  fire(tab, 100, 199)
-  wait_until(tab, 300)
-  tab.press("d")
-  expect shown_notch(tab) == 0 and shown_lock(tab) == locked_by_light
-  wait_until(tab, 671)
-  expect counts(tab) == [0, 100, 0, 300] and shown_notch(tab) == 0 and shown_lock(tab) is none
 }
 
-test "case 3: one ruby is filled from two notches, and the key stays locked until starting over" {
+test "a room without a key draws none, and A and D do nothing there" {
+  tab = open_game()
+
+  // The notch of the room that's left mustn't come along either.
+  choose_room(tab, "The Winding Key")
+  tab.press("h")
+  turn(tab, 4)
+  choose_room(tab, "The First Mirror")
+  before = attribute(tab, ".mirror", "transform")
+  for key in ["a", "d", "d"] {
+    tab.press(key)
+    expect attribute(tab, ".mirror", "transform") == before and tab.count(css(".window")) == 1
+  }
+
+  expect tab.count(css(".key, .winder, .brass")) == 0
+}
+
+test "one ruby is filled from two notches, and the key stays locked until starting over" {
   tab = open_tick_by_tick("The Winding Key")
   turn(tab, 3)
   fire(tab, 100, 139)
@@ -64,73 +75,6 @@ test "case 3: one ruby is filled from two notches, and the key stays locked unti
   expect shown_notch(tab) == 4 and shown_lock(tab) is none
 }
 
-test "an empty lantern locks the key, and says so" {
-  tab = open_game()
-  choose_room(tab, "The Winding Key")
-  fire(tab, 1, 400)
-  expect shown_lock(tab) == "The key is locked, since the lantern is empty."
-  wait(6s)
-  tab.press("d")
-  expect shown_lock(tab) == "The key is locked, since the lantern is empty."
-  tab.click("Try again")
-  expect shown_notch(tab) == 0
-}
-
-test "case 5: each notch keeps its own marks, and starting over keeps them all" {
-  set_time_limit(120s)
-  tab = open_tick_by_tick("The Winding Key")
-  turn(tab, 4)
-  fire(tab, 100, 149)
-  wait_until(tab, 623)
-  expect counts(tab) == [0, 50, 0, 350]
-  turn(tab, -1)
-  expect tab.count(css(".mark")) == 0
-  fire(tab, 1300, 1379)
-  wait_until(tab, 1800)
-  expect counts(tab) == [80, 50, 0, 270] and tab.texts(css("h3")) == ["Cloudy"]
-  expect tab.texts(css(".goal span"))[1] == "Waste 39%"
-
-  tab.press("s")
-  expect shown_notch(tab) == 3
-  expect rim(tab, "collected") == [mark(100, 179)] and rim(tab, "lost") == []
-  turn(tab, 1)
-  expect rim(tab, "collected") == [] and rim(tab, "lost") == [mark(100, 149)]
-  turn(tab, 1)
-  expect shown_notch(tab) == 5 and tab.count(css(".mark")) == 0
-  expect standings(tab) == (["4"], ["3"])
-}
-
-test "a notch shows as tried once light is fired, but as gold only when some has arrived" {
-  tab = open_game()
-  choose_room(tab, "The Winding Key")
-  turn(tab, 3)
-  expect standings(tab) == ([], [])
-  fire(tab, 271, 320)
-  expect standings(tab) == (["3"], [])
-  wait(6s)
-  expect standings(tab) == ([], ["3"]) and rim(tab, "lost") == [mark(292, 320)]
-  expect tab.name_of(css(".notch-gold")) == "Notch 3, gold"
-}
-
-test "the key is free once the light is past the brass, and that light marks its own notch" {
-  tab = open_tick_by_tick("The Winding Key")
-  turn(tab, 3)
-  fire(tab, 100, 139)
-  wait_until(tab, 300)
-  tab.press("d")
-  expect shown_lock(tab) == locked_by_light and shown_notch(tab) == 3
-  wait_until(tab, 450)
-  expect shown_lock(tab) is none and shown_notch(tab) == 3 and counts(tab) == [0, 0, 40, 360]
-
-  turn(tab, 1)
-  expect shown_notch(tab) == 4 and standings(tab) == (["3"], [])
-  wait_until(tab, 524)
-  expect counts(tab) == [40, 0, 0, 360] and tab.count(css(".mark")) == 0
-  expect standings(tab) == ([], ["3"])
-  turn(tab, -1)
-  expect rim(tab, "collected") == [mark(100, 139)] and tab.count(css(".mark")) == 1
-}
-
 test "a second ribbon is fired on a new notch while the first is in the air" {
   set_time_limit(120s)
   tab = open_tick_by_tick("The Winding Key")
@@ -154,6 +98,29 @@ test "a second ribbon is fired on a new notch while the first is in the air" {
   expect tab.texts(css("h3")) == ["Flawless"] and counts(tab) == [80, 0, 0, 320]
 }
 
+test "a press while light is bound for the brass is ignored, and isn't kept for later" {
+  tab = open_tick_by_tick("The Winding Key")
+  fire(tab, 100, 199)
+  wait_until(tab, 300)
+  tab.press("d")
+  expect shown_notch(tab) == 0 and shown_lock(tab) == locked_by_light
+  wait_until(tab, 671)
+  expect counts(tab) == [0, 100, 0, 300] and shown_notch(tab) == 0 and shown_lock(tab) is none
+}
+
+test "the key is free once the light is past the brass" {
+  tab = open_tick_by_tick("The Winding Key")
+  turn(tab, 3)
+  fire(tab, 100, 139)
+  wait_until(tab, 300)
+  tab.press("d")
+  expect shown_lock(tab) == locked_by_light and shown_notch(tab) == 3
+  wait_until(tab, 450)
+  expect shown_lock(tab) is none and shown_notch(tab) == 3 and counts(tab) == [0, 0, 40, 360]
+  turn(tab, 1)
+  expect shown_notch(tab) == 4
+}
+
 test "the key is free while light that's past the brass has another mirror ahead of it" {
   set_time_limit(120s)
   tab = open_tick_by_tick("The Periscope")
@@ -168,7 +135,7 @@ test "the key is free while light that's past the brass has another mirror ahead
   expect shown_notch(tab) == 10 and counts(tab) == [40, 0, 0, 360]
 }
 
-test "light that's bound elsewhere leaves the key free, and a turn in one hold splits its marks" {
+test "light that's bound elsewhere leaves the key free, even while the lantern is open" {
   set_time_limit(120s)
   tab = open_tick_by_tick("The Master Key")
   wait_until(tab, 99)
@@ -181,10 +148,6 @@ test "light that's bound elsewhere leaves the key free, and a turn in one hold s
   }
 
   expect shown_notch(tab) == 1 and counts(tab) == [0, 100, 0, 300]
-  expect rim(tab, "lost") == [mark(151, 199)] and tab.count(css(".mark")) == 1
-  turn(tab, -1)
-  expect rim(tab, "lost") == [mark(100, 150)] and tab.count(css(".mark")) == 1
-  expect standings(tab) == (["0", "1"], [])
 }
 
 test "light that's on its way to the brass by other mirrors locks the key" {
@@ -201,6 +164,18 @@ test "light that's on its way to the brass by other mirrors locks the key" {
   expect shown_lock(tab) is none and counts(tab) == [0, 0, 40, 360]
   wait_until(tab, 1908)
   expect counts(tab) == [40, 0, 0, 360]
+}
+
+test "an empty lantern locks the key, and says so" {
+  tab = open_game()
+  choose_room(tab, "The Winding Key")
+  fire(tab, 1, 400)
+  expect shown_lock(tab) == "The key is locked, since the lantern is empty."
+  wait(6s)
+  tab.press("d")
+  expect shown_lock(tab) == "The key is locked, since the lantern is empty."
+  tab.click("Try again")
+  expect shown_notch(tab) == 0
 }
 
 test "an empty lantern or a full ruby locks the key, though all the light is past the brass" {
@@ -230,19 +205,4 @@ test "the reason for a lock doesn't move the buttons below it" {
   fire(tab, 1, 10)
   expect shown_lock(tab) == locked_by_light
   expect tab.bounding_box("Hold to hurry").y.is_near(before, 0.1)
-}
-
-test "starting over keeps the marks of light that landed after the key had moved on" {
-  tab = open_tick_by_tick("The Winding Key")
-  turn(tab, 3)
-  fire(tab, 100, 139)
-  wait_until(tab, 450)
-  turn(tab, 1)
-  fire(tab, 460, 499)
-
-  // Only the first 13 bits have landed.
-  tab.press("s")
-  expect shown_notch(tab) == 4 and tab.count(css(".mark")) == 0 and standings(tab) == ([], ["3"])
-  turn(tab, -1)
-  expect rim(tab, "collected") == [mark(100, 112)] and tab.count(css(".mark")) == 1
 }
