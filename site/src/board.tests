@@ -1,7 +1,9 @@
-import test_tabs { css }
+import test_tabs { css, wait }
 import ./player { attribute, choose_room, open_game }
 
-test "each piece is drawn where the light will meet it, and at its real size" with test_tabs {
+with test_tabs
+
+test "each piece is drawn where the light will meet it, and at its real size" {
   tab = open_game()
   choose_room(tab, "The Escapement")
   expect attribute(tab, ".lantern", "transform") == "translate(242.1 -203.1) rotate(169.00)"
@@ -9,4 +11,11 @@ test "each piece is drawn where the light will meet it, and at its real size" wi
   expect attribute(tab, "#level rect", "width") == "64"
   expect attribute(tab, `[transform^="translate(50.0 30.0)"] .onyx`, "r") == "47"
   expect tab.count(css(`.mirror rect[width="132"]`)) == 2
+}
+
+test "the first room's mirror turns by fifteen degrees a second" {
+  tab = open_game()
+  expect tab.attribute(css(".mirror"), "transform") == "translate(24.0 108.0) rotate(76.00)"
+  wait(2s)
+  expect tab.attribute(css(".mirror"), "transform") == "translate(24.0 108.0) rotate(106.00)"
 }

@@ -91,6 +91,12 @@ pub fn middle(tab: BrowserTab, target: Str) -> Spot {
   Spot { x: box.x + box.width / 2.0, y: box.y + box.height / 2.0 }
 }
 
+// Whether all of it is on a screen of this height.
+pub fn is_in_sight(tab: BrowserTab, target: Str, height: Int) -> Bool {
+  box = tab.bounding_box(target)
+  box.y >= 0.0 and box.y + box.height <= F64(height)
+}
+
 pub type Pointer = mouse | finger(Int)
 
 pub fn put_down(tab: BrowserTab, pointer: Pointer, spot: Spot) {

@@ -1,8 +1,5 @@
 import test_tabs { BrowserTab, css, wait }
-import ./player {
-  Pointer, Spot, attribute, choose_room, counts, double_press, fill_first_room, fire, fire_button,
-  lift, middle, open_screen, press, put_down,
-}
+import ./player { Pointer, Spot, attribute, choose_room, counts, double_press, fill_first_room, fire, fire_button, is_in_sight, lift, middle, open_screen, press, put_down, shown_notch }
 
 with test_tabs
 
@@ -42,6 +39,21 @@ test "a double click in the tray fires nothing, and Space works straight after S
   tab.click("Start over")
   fire(tab, 1, 20)
   expect counts(tab) == [0, 0, 20, 380]
+}
+
+test "a double tap on Start over counts once, though the page scrolls up under the finger" {
+  set_time_limit(120s)
+  (width, height) = each((375, 553), (390, 664))
+  tab = open_screen(width, height)
+  choose_room(tab, "The Master Key")
+  button = tab.bounding_box("Start over")
+  tab.scroll_by(css("h1"), 0.0, button.y + button.height - F64(height))
+  wait(500ms)
+  expect tab.bounding_box(css(".board")).y < -1.0
+  double_press(tab, :finger(1), "Start over")
+  wait(200ms)
+  expect is_in_sight(tab, css(".board"), height)
+  expect counts(tab) == [0, 0, 0, 400] and shown_notch(tab) == 0
 }
 
 // All that the page says, with the state of each button, and the time on the watch.
