@@ -66,6 +66,9 @@ pub fn counts(tab: BrowserTab) -> List<Int> {
   tab.texts(css(".gauges dd")).map(text => text.to_int() else panic("{text} isn't a count"))
 }
 
+// The line with the room's number and its best, and then its title.
+pub fn heading(tab: BrowserTab) -> List<Text> { tab.texts(css(".place, hgroup h2")) }
+
 pub fn attribute(tab: BrowserTab, selector: Str, name: Str) -> Text {
   tab.attribute(css(selector), name) else panic("{selector} has no {name}")
 }
