@@ -6,9 +6,9 @@ import ./controls { Controls }
 import ./game
 import ./gauges { Gauges }
 import ./help { Help }
+import ./hint
 import ./keyboard { Shortcut }
 import ./levers
-import ./loupe
 import ./notice { NoticeArea }
 import ./replay { Scrubber }
 import ./sound { SoundButton }
@@ -29,7 +29,7 @@ fn obey(shortcut: Shortcut) {
   match shortcut {
     :turn(way) => game.turn_key(way)
     :start_over => game.start_over()
-    :hint => loupe.toggle()
+    :hint => hint.toggle()
     :tray => show(:tray)
     :help => show(:help)
   }

@@ -14,16 +14,16 @@ const allowance = 1e-4
 // A bounce is timed to within this much of a tick.
 const precision = 1e-9
 
-// The light is within the mirror's reach, and still on the side that it came in on, but it would
+// The light is in the mirror's ring, and still on the side that it came in on, but it would
 // change sides within a millionth of a second.
 pub spec fn is_on_glass(leg: Leg, mirror: Mirror, time: F64) -> Bool {
-  touches(leg.position_at(time), mirror.sweep())
+  touches(leg.position_at(time), mirror.ring())
     and is_on_first_side(leg, mirror, time)
     and is_crossing(leg, mirror, time)
 }
 
 spec fn is_on_first_side(leg: Leg, mirror: Mirror, time: F64) -> Bool {
-  (enters, _) = leg.times_inside(mirror.sweep()) else return false
+  (enters, _) = leg.times_inside(mirror.ring()) else return false
   side(leg, mirror, time) == side(leg, mirror, max(enters, leg.time + allowance))
 }
 
@@ -35,10 +35,10 @@ spec fn is_crossing(leg: Leg, mirror: Mirror, time: F64) -> Bool {
   }
 }
 
-// If the light is out of the mirror's sweep by the time `until`, it left on the side that it came
+// If the light is out of the mirror's ring by the time `until`, it left on the side that it came
 // in on. So it can't have gone through the glass, unless it also came back.
 pub spec fn keeps_its_side(leg: Leg, mirror: Mirror, until: F64) -> Bool {
-  (enters, leaves) = leg.times_inside(mirror.sweep()) else return true
+  (enters, leaves) = leg.times_inside(mirror.ring()) else return true
   from = max(enters, leg.time + allowance)
   if from < leaves <= until { side(leg, mirror, from) == side(leg, mirror, leaves) } else { true }
 }
@@ -79,7 +79,7 @@ pub fn first_arrival(mirrors: [Mirror], leg: Leg, deadline: F64) -> (F64, Int)? 
 }
 
 // Both the light and the glass are moving, so no formula says when they meet. But inside a mirror's
-// sweep, light can only change sides by meeting the glass, and this looks for that.
+// ring, light can only change sides by meeting the glass, and this looks for that.
 fn arrival_at(leg: Leg, mirror: Mirror) -> F64? {
   claim if leg.is_in_range(leg.time) and result is some(time) { leg.time < time }
   claim if result is some(time) and leg.is_in_range(time) { is_on_glass(leg, mirror, time) }
@@ -87,9 +87,9 @@ fn arrival_at(leg: Leg, mirror: Mirror) -> F64? {
     keeps_its_side(leg, mirror, until) or (result is some(time) and time < until)
   }
 
-  proof times_are_right(leg, mirror.sweep(), leg.time + 2000.0)
+  proof times_are_right(leg, mirror.ring(), leg.time + 2000.0)
   prove if leg.is_in_range(leg.time) { leg.time < leg.time + instant }
-  (enters, leaves) = try leg.times_inside(mirror.sweep())
+  (enters, leaves) = try leg.times_inside(mirror.ring())
   from = max(enters, leg.time + instant)
   if not (from < leaves) { return none }
   change_of_side(leg, mirror, sighting(leg, mirror, from), sighting(leg, mirror, leaves))
@@ -149,7 +149,7 @@ fn could_graze(mirror: Mirror, early: Sighting, late: Sighting) -> Bool {
       < span * (most_bend(mirror) / 2.0).sqrt()
 }
 
-// A limit on the second derivative of the light's height, anywhere in the mirror's sweep. These are
+// A limit on the second derivative of the light's height, anywhere in the mirror's ring. These are
 // the Euler, centrifugal and Coriolis accelerations, as seen from the turning glass.
 fn most_bend(mirror: Mirror) -> F64 {
   (speed, acceleration) = mirror.motion.limits()

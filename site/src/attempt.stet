@@ -14,11 +14,11 @@ pub type Way = clockwise | back
 // Why the key won't turn.
 pub type Lock = ruby_full | lantern_empty | light_bound_for_brass
 
-// Light isn't done with the brass mirror until it has left that mirror's sweep for good. Even if it
+// Light isn't done with the brass mirror until it has left that mirror's ring for good. Even if it
 // has bounced already, or is going to miss the glass, a turn could put the glass in its way.
 fn is_bound_for_brass(bit: Bit, room: Room, tick: Int) -> Bool {
   bit.state_at(tick) == :traveling
-    and room.mirrors.any(it => it.is_brass and bit.thread.visits(it.sweep(), F64(tick)))
+    and room.mirrors.any(it => it.is_brass and bit.thread.visits(it.ring(), F64(tick)))
 }
 
 proof fn done_for_good(bit: Bit, room: Room, now: Int, later: Int) {
@@ -145,14 +145,13 @@ pub fn Attempt.lock(self) -> Lock? {
 }
 
 // Whenever the key is off a traveling bit's notch, in play or in the replay, that bit will never
-// again be within the brass mirror's reach. So no turn can put the glass in its way, or take it
-// out.
+// again be in the brass mirror's ring. So no turn can put the glass in its way, or take it out.
 pub proof fn turns_leave_light_alone(attempt: Attempt, bit: Bit, brass: Mirror, tick: Int) {
   require is_in_flight(attempt, bit, brass, tick)
 
-  claim if attempt.notch_at(tick) != bit.notch { bit.thread.keeps_out_of(brass.sweep(), F64(tick)) }
+  claim if attempt.notch_at(tick) != bit.notch { bit.thread.keeps_out_of(brass.ring(), F64(tick)) }
 
-  visits_are_right(bit.thread, bit.fired_at, brass.sweep(), F64(tick))
+  visits_are_right(bit.thread, bit.fired_at, brass.ring(), F64(tick))
 }
 
 spec fn is_in_flight(attempt: Attempt, bit: Bit, brass: Mirror, tick: Int) -> Bool {
@@ -164,24 +163,24 @@ spec fn is_in_flight(attempt: Attempt, bit: Bit, brass: Mirror, tick: Int) -> Bo
 }
 
 // When light locks the key, some of it is still traveling, and does get to the brass mirror's
-// reach.
+// ring.
 pub proof fn no_false_lock(attempt: Attempt) {
   require attempt.now <= horizon, attempt.lock() == Lock.light_bound_for_brass
 
   claim any bit in attempt.bits {
     bit.state_at(attempt.now) == :traveling and any mirror in attempt.place.room.mirrors {
-      mirror.is_brass and bit.thread.will_touch(mirror.sweep(), F64(attempt.now))
+      mirror.is_brass and bit.thread.will_touch(mirror.ring(), F64(attempt.now))
     }
   }
 
   prove every bit in attempt.bits {
     every mirror in attempt.place.room.mirrors {
-      if bit.thread.visits(mirror.sweep(), F64(attempt.now)) {
-        bit.thread.will_touch(mirror.sweep(), F64(attempt.now))
+      if bit.thread.visits(mirror.ring(), F64(attempt.now)) {
+        bit.thread.will_touch(mirror.ring(), F64(attempt.now))
       }
     }
   } by {
-    visits_are_right(bit.thread, bit.fired_at, mirror.sweep(), F64(attempt.now))
+    visits_are_right(bit.thread, bit.fired_at, mirror.ring(), F64(attempt.now))
   }
 }
 

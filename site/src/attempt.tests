@@ -109,7 +109,7 @@ test "an empty lantern locks the key, before and after its light lands" {
   expect attempt.lock() == Lock.lantern_empty and attempt.notch() == 0
 }
 
-test "light that has bounced locks the key until it's out of the glass's reach" {
+test "light that has bounced locks the key until it's out of the mirror's ring" {
   // The bit bounces at the pivot at 300, is 60 units below it at 341.7, and lands at 383.3.
   var attempt = Attempt(tested_brass_corner(), notch: 2)
   play_on(edit attempt, [Firing { from: 100, to: 101 }], 341)
@@ -140,7 +140,8 @@ test "light that will come back to the brass locks the key between its two bounc
   expect attempt.lock() is none and attempt.tally() == Tally { traveling: 1 }
 }
 
-// Each notch adds 15° to the brass mirror. This is kept apart from `Room.on_notch`, which it checks.
+// Each notch adds 15° to the brass mirror. This is kept apart from `Room.on_notch`, which it
+// checks.
 fn wound_by_hand(room: Room, notch: Int) -> Room {
   mirrors = room.mirrors.map(it => Mirror {
     ..it,
@@ -174,7 +175,7 @@ test "however the key and the button are pressed, light meets the mirror as the 
       if is_pressed and attempt.can_fire() {
         thread = follow(wound_by_hand(place.room, notch), seen.size)
         fired.push((seen.size, notch, thread))
-        if last_tick_bound_for(thread, brass.sweep()) is some(last) {
+        if last_tick_bound_for(thread, brass.ring()) is some(last) {
           locked_until = max(locked_until, last)
         }
       }

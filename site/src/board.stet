@@ -1,10 +1,10 @@
 // The picture of a room at one instant.
 import ./dial { Hand, Marks }
 import ./game
+import ./hint
 import ./ledger
 import ./levers
 import ./light { Light }
-import ./loupe
 import ./pieces { Glass, Lamp, Onyx, Ruby, Winder, Works }
 import ./replay
 import ./watch_case { WatchCase }
@@ -23,7 +23,7 @@ pub view Board() {
     <WatchCase/>
     <svg class="room" viewBox="-430 -430 860 860" role="img" aria-label="The room">
       for i, mirror in @mirrors key i { <Works mirror={mirror} time={@time}/> }
-      if loupe.is_in_use and not game.is_over { <loupe.Band/> }
+      if hint.is_on and not game.is_over { <hint.Band/> }
       <Marks marks={game.earlier_marks} notch={replay.notch}/>
       <Marks marks={replay.rim} notch={replay.notch}/>
       // The hand passes under the light, and under all that light can meet.
@@ -38,7 +38,7 @@ pub view Board() {
       if game.is_over {
         <replay.Highlights/>
       } else {
-        if loupe.is_in_use { <loupe.Forecast/> }
+        if hint.is_on { <hint.Forecast/> }
         <Light bits={game.attempt.bits} time={@time}/>
       }
       for i, mirror in @mirrors key i { <Glass mirror={mirror} time={@time}/> }

@@ -11,7 +11,7 @@ pub const ticks_per_round = 12 * ticks_per_second
 // Angles are in degrees, clockwise. Both faces are silvered, so half a turn brings a mirror back.
 pub type Motion =
   | wheel(half_turns: Int)  // It turns steadily, this far in each round.
-  | pendulum(reach: F64, swings: Int)  // It swings to either side, this often in each round.
+  | pendulum(degrees: F64, swings: Int)  // It swings this far each way, this often in a round.
   | ratchet(steps: Int)  // It rests and jumps through half a turn, backward if `steps` is negative.
 
 // A ratchet spends this much of each step in its jump.
@@ -21,7 +21,7 @@ pub fn Motion.turn_at(self, time: F64) -> F64 {
   rounds = time / F64(ticks_per_round)
   match self {
     :wheel(half_turns) => 180.0 * F64(half_turns) * rounds
-    :pendulum(reach, swings) => reach * direction(360.0 * F64(swings) * rounds).y
+    :pendulum(degrees, swings) => degrees * direction(360.0 * F64(swings) * rounds).y
     :ratchet(steps) => 180.0 / F64(steps) * ratcheted(F64(steps).abs() * rounds)
   }
 }
@@ -31,9 +31,9 @@ pub fn Motion.limits(self) -> (F64, F64) {
   half_turn_a_round = (180.0 / F64(ticks_per_round)).to_radians()
   match self {
     :wheel(half_turns) => (F64(half_turns).abs() * half_turn_a_round, 0.0)
-    :pendulum(reach, swings) => {
+    :pendulum(degrees, swings) => {
       frequency = 2.0 * F64(swings).abs() * half_turn_a_round
-      speed = reach.abs().to_radians() * frequency
+      speed = degrees.abs().to_radians() * frequency
       (speed, speed * frequency)
     }
     :ratchet(steps) => {
@@ -70,8 +70,8 @@ pub fn Mirror.on_notch(self, notch: Notch) -> Mirror {
   }
 }
 
-// All that the glass can touch as it turns.
-pub fn Mirror.sweep(self) -> Circle {
+// The circle that the glass turns in, which is all that it can touch. Its radius is `reach`.
+pub fn Mirror.ring(self) -> Circle {
   // The claims about light measure a mirror by this.
   claim identical(result.center, @pivot) and identical(result.radius, @reach)
 

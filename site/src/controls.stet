@@ -2,9 +2,9 @@
 import icons { Icon }
 import ./button { Button }
 import ./game
+import ./hint { HintButton }
 import ./keyboard
 import ./levers { Lever }
-import ./loupe { LoupeButton }
 import ./winding_key { WindingKey }
 
 pub view Controls() {
@@ -31,14 +31,14 @@ pub view Controls() {
     <Button raises_shield on.press={game.start_over()}>
       <Icon name={icons.rotate_ccw}/>"Start over"
     </Button>
-    <LoupeButton/>
+    <HintButton/>
   </div>
   <p class="tip">
     if not game.can_fire {
       "The last of the light is still on its way. Hold → to hurry it."
-    } else if loupe.is_in_use and not loupe.is_on_tested_notch {
-      "Turn the key to notch {loupe.tested_notch}, and a gold band will show when to fire. The dots show where light would go if it left now."
-    } else if loupe.is_in_use {
+    } else if hint.is_on and not hint.is_on_tested_notch {
+      "Turn the key to notch {hint.tested_notch}, and a gold band will show when to fire. The dots show where light would go if it left now."
+    } else if hint.is_on {
       "Hold the button or Space while the white hand crosses the gold. The dots show where light would go if it left now."
     } else if game.room.has_key() {
       "Set the brass mirror with A and D before you fire. Each notch has its own marks, and turns gold once it has worked."

@@ -29,7 +29,7 @@ pub view Miniature(place: TestedRoom, is_filled: Bool) {
       if is_filled { <path class="solution" d={solution(place)}/> }
       for i, mirror in @room.mirrors key i {
         <g class.keyed={mirror.is_brass} transform={placement(mirror.pivot, degrees: mirror.angle)}>
-          <circle class="sweep" r={mirror.reach}/>
+          <circle class="ring" r={mirror.reach}/>
           <path class="glass" d="M{-mirror.reach} 0H{mirror.reach}"/>
         </g>
       }

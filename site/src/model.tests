@@ -99,9 +99,9 @@ fn gap(point: Vector, stone: Circle) -> F64 { point.distance_to(stone.center) - 
 
 // This may be too little, but is never too much.
 fn gap_to_glass(point: Vector, mirror: Mirror, time: F64) -> F64 {
-  beyond_reach = point.distance_to(mirror.pivot) - mirror.reach
-  if beyond_reach > 5.0 { return beyond_reach }
-  max(beyond_reach, seen_from(mirror, point, time).1.abs())
+  beyond_ring = point.distance_to(mirror.pivot) - mirror.reach
+  if beyond_ring > 5.0 { return beyond_ring }
+  max(beyond_ring, seen_from(mirror, point, time).1.abs())
 }
 
 // How far a point is along the glass from the pivot, and how far above it.

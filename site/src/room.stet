@@ -44,7 +44,7 @@ pub fn Room.on_notch(self, notch: Notch) -> Room {
 // Whether every piece is inside the wall, with a little space around it.
 pub fn Room.is_tidy(self) -> Bool {
   var placed: List<Circle> = [Circle { center: @lantern.mouth(), radius: lantern_size }]
-  for piece in @mirrors.map(mirror => mirror.sweep()) + @onyxes + [@ruby] {
+  for piece in @mirrors.map(mirror => mirror.ring()) + @onyxes + [@ruby] {
     if piece.center.length() + piece.radius + clearance > wall.radius { return false }
     if placed.any(other => piece.gap_to(other) < clearance) { return false }
     placed.push(piece)

@@ -17,10 +17,10 @@ task listen {
   due = notes(game.attempt.bits, game.room.capacity, from: @heard_until, to: game.attempt.now)
   @heard_until = game.attempt.now
   if not @is_on.value { return }
-  for note in due { ring(note) }
+  for note in due { play(note) }
 }
 
-fn ring(note: Note) {
+fn play(note: Note) {
   if @audio is none and window.supports("AudioContext") { @audio = AudioContext() }
   context = @audio else return
 

@@ -222,7 +222,7 @@ fn next_leg(room: Room, leg: Leg, deadline: F64) -> Leg? {
   }
 
   (time, index) = try first_arrival(room.mirrors, leg, deadline)
-  proof touching_is_near(leg.position_at(time), room.mirrors[index].sweep())
+  proof touching_is_near(leg.position_at(time), room.mirrors[index].ring())
   leg.bounced(room.mirrors, index, time)
 }
 

@@ -83,7 +83,7 @@ test "a graze is found even if it's over in three millionths of a second" {
 }
 
 test "light that runs exactly along resting glass goes straight on" {
-  // The light is in the sweep from 158 to 242, and this ratchet rests until 480.
+  // The light is in the ring from 158 to 242, and this ratchet rests until 480.
   motion = each(Motion.wheel(0), Motion.ratchet(2))
   pivot = Vector(-28.0, open_room().lantern.mouth().y)
   edge_on = Mirror { pivot, reach: 60.0, angle: 0.0, motion }
@@ -128,9 +128,9 @@ test "a wheel and a ratchet overtake light in the game's own rooms, and it can s
 test "light visits a circle until it has left it, and not if it's turned or stopped short of it" {
   // This bit goes right until 300, and then down until the ruby stops it at 383.3.
   thread = follow(corner_room(), 100)
-  sweep = corner_room().mirrors[0].sweep()
-  expect [100.0, 300.0, 341.6].all(time => thread.visits(sweep, time))
-  expect not thread.visits(sweep, 341.7)
+  ring = corner_room().mirrors[0].ring()
+  expect [100.0, 300.0, 341.6].all(time => thread.visits(ring, time))
+  expect not thread.visits(ring, 341.7)
 
   behind_mirror = Circle { center: Vector(150.0, 0.0), radius: 60.0 }
   behind_ruby = Circle { center: Vector(-28.0, 280.0), radius: 60.0 }
@@ -143,11 +143,11 @@ test "in each room with a key, all light visits the brass for as long as the mod
   brass = room.mirrors.first_where(it => it.is_brass) else panic("a key sets a brass mirror")
   for tick in 1..=1200 {
     thread = follow(room, tick)
-    last = last_tick_bound_for(thread, brass.sweep())
-    expect thread.visits(brass.sweep(), F64(tick)) == (last is not none)
+    last = last_tick_bound_for(thread, brass.ring())
+    expect thread.visits(brass.ring(), F64(tick)) == (last is not none)
     if last is some(then) {
-      expect thread.visits(brass.sweep(), F64(then))
-      expect not thread.visits(brass.sweep(), F64(then + 1))
+      expect thread.visits(brass.ring(), F64(then))
+      expect not thread.visits(brass.ring(), F64(then + 1))
     }
   }
 }

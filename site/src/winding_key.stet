@@ -4,8 +4,8 @@ import ./attempt { Lock, Way }
 import ./button { Button }
 import ./clockwork { notch_count }
 import ./game
+import ./hint
 import ./levers
-import ./loupe
 import ./marks { standing }
 import ./replay
 
@@ -40,8 +40,8 @@ pub view WindingKey() {
     <p aria-live="polite">
       if @lock is some(lock) {
         {reason(lock)}
-      } else if loupe.is_in_use {
-        "The key is on notch {replay.notch}. The jeweler tested notch {loupe.tested_notch}."
+      } else if hint.is_on {
+        "The key is on notch {replay.notch}. The jeweler tested notch {hint.tested_notch}."
       } else {
         "The key is on notch {replay.notch}, and free to turn."
       }

@@ -1,5 +1,5 @@
-// The jeweler's loupe is a hint. It shows the path that light would take if it were fired now, each
-// mirror as that light would find it, and the room's tested firing and notch.
+// The hint shows the path that light would take if it were fired now, each mirror as that light
+// would find it, and the room's tested firing and notch.
 import icons { Icon }
 import ./button { Button }
 import ./dial { arc }
@@ -11,16 +11,16 @@ import ./watch_case { Numerals }
 
 var choice: Bool? = none
 
-// Unless the player has chosen, it's used only in the first room, where it explains the game.
-pub live is_in_use = @choice else (game.number == 1)
+// Unless the player has chosen, it's on only in the first room, where it explains the game.
+pub live is_on = @choice else (game.number == 1)
 
 pub live tested_notch = game.attempt.place.notch
 pub live is_on_tested_notch = game.attempt.notch() == @tested_notch
 
-pub fn toggle() { @choice = not @is_in_use }
+pub fn toggle() { @choice = not @is_on }
 
-pub view LoupeButton() {
-  <Button aria-pressed={@is_in_use} on.press={toggle()}><Icon name={icons.search}/>"Hint"</Button>
+pub view HintButton() {
+  <Button aria-pressed={@is_on} on.press={toggle()}><Icon name={icons.search}/>"Hint"</Button>
 }
 
 // Gold numerals would be lost on the gold band, so they're drawn again over it, with a dark edge.
