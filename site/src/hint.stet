@@ -4,7 +4,6 @@ import icons { Icon }
 import ./button { Button }
 import ./dial { arc }
 import ./game
-import ./reel { traced }
 import ./shapes { line, placement }
 import ./thread { follow }
 import ./watch_case { Numerals }
@@ -39,7 +38,7 @@ pub view Forecast() {
 
   if game.can_fire {
     <g class="forecast" class.good={@thread.ending == :ruby}>
-      <path class="course" d={line(traced(@thread, @thread.ends_at))}/>
+      <path class="course" d={line(@thread.traced(@thread.ends_at))}/>
       for i, leg in @thread.legs key i {
         index = leg.mirror else continue
         mirror = @room.mirrors[index]

@@ -1,7 +1,6 @@
 // A small plan of a room, for the tray.
 import icons { Icon }
 import ./geometry { Circle }
-import ./reel { traced }
 import ./room { wall }
 import ./shapes { line, placement }
 import ./tested_room { TestedRoom }
@@ -12,7 +11,7 @@ fn solution(place: TestedRoom) -> Text {
   var paths = ""
   for tick in place.firing.from..place.firing.to by 12 {
     thread = follow(room, tick)
-    paths += line(traced(thread, thread.ends_at))
+    paths += line(thread.traced(thread.ends_at))
   }
 
   paths

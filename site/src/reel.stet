@@ -1,7 +1,6 @@
 // A finished attempt, cut for replaying. It holds the very threads that were counted, so a replay
 // can't disagree with the score.
 import ./attempt { Attempt }
-import ./geometry { Vector }
 import ./ledger { Bit }
 import ./thread { Thread }
 
@@ -76,9 +75,3 @@ fn runs_beside(ahead: Bit, bit: Bit) -> Bool {
 }
 
 fn route(thread: Thread) -> List<Int?> { thread.legs.map(leg => leg.mirror) }
-
-// The corners of a thread, as far as its light has got.
-pub fn traced(thread: Thread, time: F64) -> List<Vector> {
-  corners = thread.legs.filter(leg => leg.time <= time).map(leg => leg.start)
-  if corners.is_empty() { [] } else { corners + [thread.position_at(min(time, thread.ends_at))] }
-}

@@ -1,4 +1,4 @@
-import ./samples { corner_room, opened, play, tested_corner }
+import ./samples { opened, play, tested_corner }
 import ./tested_room { Firing }
 
 test "a replay skips the wait between ribbons, and goes round again" {
@@ -22,12 +22,3 @@ test "every third thread is drawn, starting again with each ribbon and each rout
   forked = play(opened(7), [Firing { from: 351, to: 360 }], 360).bits
   expect thinned(forked).map(bit => bit.fired_at) == [351, 354, 355, 358]
 }
-
-test "a thread is traced from the lantern, by the mirror, to the ruby's edge" {
-  path = thread.follow(corner_room(), 100)
-  expect traced(path, 99.0) == []
-  expect rounded(traced(path, 200.0)) == [(-316.0, 0.0), (-172.0, 0.0)]
-  expect rounded(traced(path, 900.0)) == [(-316.0, 0.0), (-28.0, 0.0), (-28.0, 120.0)]
-}
-
-fn rounded(points: [Vector]) -> List<(F64, F64)> { points.map(it => (it.x.round(), it.y.round())) }

@@ -5,7 +5,7 @@ import ./clockwork { ticks_per_second }
 import ./game
 import ./light { Light }
 import ./marks { marks }
-import ./reel { Reel, thinned, traced }
+import ./reel { Reel, thinned }
 import ./shapes { line }
 
 live cut = Reel(game.attempt)
@@ -48,7 +48,7 @@ fn seek(tick: Int) {
 
 pub view Highlights() {
   live drawn = thinned(@cut.collected)
-  live threads = @drawn.map(bit => traced(bit.thread, @time))
+  live threads = @drawn.map(bit => bit.thread.traced(@time))
 
   <g class="wasted"><Light bits={@cut.lost} time={@time}/></g>
   <path

@@ -66,7 +66,7 @@ test "a lone bit that found its own way to the ruby has its thread drawn" {
   expect becomes_true(25s, () => tab.is_visible("Next room"))
   lone = thread.follow(dreamed(9).room, 31)
   expect lone.ending == :ruby and counts(tab)[0] == 73
-  expect attribute(tab, ".threads", "d").contains(line(traced(lone, lone.ends_at)))
+  expect attribute(tab, ".threads", "d").contains(line(lone.traced(lone.ends_at)))
 }
 
 test "seeking pauses the replay, and Play goes on from there" {

@@ -32,6 +32,12 @@ pub fn Thread.end(self) -> Vector {
   @position_at(@ends_at)
 }
 
+// The thread's corners, as far as its light has got.
+pub fn Thread.traced(self, time: F64) -> List<Vector> {
+  corners = @legs.filter(leg => leg.time <= time).map(leg => leg.start)
+  if corners.is_empty() { [] } else { corners + [@position_at(min(time, @ends_at))] }
+}
+
 // When the light leaves this leg, by a bounce or by coming to its end.
 pub fn Thread.leg_ends_at(self, index: Int) -> F64 {
   claim if 0 <= index < @legs.size - 1 { identical(result, @legs[index + 1].time) }

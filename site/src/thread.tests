@@ -30,6 +30,15 @@ test "a bit meets the mirror as it lies on arrival, and not as it lay at the fir
   expect late.legs[1].heading.degrees().is_near(150.0, 1e-6) and late.ending == :wall
 }
 
+test "a thread is traced from the lantern, by the mirror, to the ruby's edge" {
+  thread = follow(corner_room(), 100)
+  expect thread.traced(99.0) == []
+  expect rounded(thread.traced(200.0)) == [(-316.0, 0.0), (-172.0, 0.0)]
+  expect rounded(thread.traced(900.0)) == [(-316.0, 0.0), (-28.0, 0.0), (-28.0, 120.0)]
+}
+
+fn rounded(points: [Vector]) -> List<(F64, F64)> { points.map(it => (it.x.round(), it.y.round())) }
+
 test "only the bits in the window reach the ruby, in any round" {
   start = each(0, 1200, 1200 * 7200)
   for tick in 0..1200 {
