@@ -190,7 +190,7 @@ from pictures of the built site, which a page test can't read.
 | The proofs about circles | contact |
 | The rooms | designs, dream, rooms |
 | What to draw and play, as plain functions | shapes, ribbon, marks, reel, tune |
-| The state | game, keyboard, levers, button, shield, replay, hint, sound |
+| The state | game, keyboard, levers, button, shield, shown, replay, hint, sound |
 | The watch | board, watch_case, pieces, light, dial |
 | The rest of the page | app, gauges, controls, winding_key, verdict, sheet, tray, miniature, help, notice |
 

@@ -7,12 +7,13 @@ import ./levers
 import ./light { Light }
 import ./pieces { Glass, Lamp, Onyx, Ruby, Winder, Works }
 import ./replay
+import ./shown
 import ./watch_case { WatchCase }
 
 pub view Board() {
-  live time = replay.time
-  live collected = ledger.count(game.attempt.bits, replay.tick).collected
-  live mirrors = game.room.on_notch(replay.notch).mirrors
+  live time = shown.time
+  live collected = ledger.count(game.attempt.bits, shown.tick).collected
+  live mirrors = game.room.on_notch(shown.notch).mirrors
 
   <div
     class="board"
@@ -24,13 +25,12 @@ pub view Board() {
     <svg class="room" viewBox="-430 -430 860 860" role="img" aria-label="The room">
       for i, mirror in @mirrors key i { <Works mirror={mirror} time={@time}/> }
       if hint.is_on and not game.is_over { <hint.Band/> }
-      <Marks marks={game.earlier_marks} notch={replay.notch}/>
-      <Marks marks={replay.rim} notch={replay.notch}/>
+      <Marks/>
       // The hand passes under the light, and under all that light can meet.
       <Hand time={@time}/>
       for i, mirror in @mirrors key i {
         if mirror.is_brass {
-          <Winder mirror={mirror} notch={replay.notch} time={@time}/>
+          <Winder mirror={mirror} notch={shown.notch} time={@time}/>
         }
       }
       for i, stone in game.room.onyxes key i { <Onyx stone={stone}/> }

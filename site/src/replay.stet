@@ -4,29 +4,16 @@ import ./button { Button }
 import ./clockwork { ticks_per_second }
 import ./game
 import ./light { Light }
-import ./marks { marks }
 import ./reel { Reel, thinned }
 import ./shapes { line }
+import ./shown
 
 live cut = Reel(game.attempt)
-var position: F64? = none
 var is_paused = false
 
-// The instant that the picture shows.
-pub live time = if game.is_over { @position else game.time } else { game.time }
-pub live tick = @time.to_int_clamped()
-
-// Where the key was at that instant.
-pub live notch = game.attempt.notch_at(@tick)
-
-// This attempt's marks, on every notch. Only in a room with a key do they go back with the replay.
-pub live rim = marks(game.attempt.bits, if game.room.has_key() { @tick } else { game.attempt.now })
-
-// A replay begins at its end, so that the player first sees the ruby as they left it.
-task rewind {
+task unpause {
   restart on game.is_over
 
-  @position = none
   @is_paused = false
 }
 
@@ -36,30 +23,30 @@ task roll {
   var last_frame = await Window.next_frame()
   loop {
     frame = await Window.next_frame()
-    @position = @cut.next_scene(@time + game.ticks_between(last_frame, frame))
+    shown.go_to(@cut.next_scene(shown.time + game.ticks_between(last_frame, frame)))
     last_frame = frame
   }
 }
 
 fn seek(tick: Int) {
   @is_paused = true
-  @position = F64(tick)
+  shown.go_to(F64(tick))
 }
 
 pub view Highlights() {
   live drawn = thinned(@cut.collected)
-  live threads = @drawn.map(bit => bit.thread.traced(@time))
+  live threads = @drawn.map(bit => bit.thread.traced(shown.time))
 
-  <g class="wasted"><Light bits={@cut.lost} time={@time}/></g>
+  <g class="wasted"><Light bits={@cut.lost} time={shown.time}/></g>
   <path
     class="threads"
     d={@threads.filter(corners => not corners.is_empty()).map(corners => line(corners)).join("")}
   />
-  <g class="successful"><Light bits={@cut.collected} time={@time}/></g>
+  <g class="successful"><Light bits={@cut.collected} time={shown.time}/></g>
 }
 
 pub view Scrubber() {
-  live seconds = F64(@tick - @cut.from) / F64(ticks_per_second)
+  live seconds = F64(shown.tick - @cut.from) / F64(ticks_per_second)
 
   <div class="scrubber">
     <Button
@@ -74,7 +61,7 @@ pub view Scrubber() {
         type="range"
         min={@cut.from}
         max={@cut.to}
-        value={@tick}
+        value={shown.tick}
         aria-valuetext="{@seconds.to_fixed(1)} seconds"
         on.input={seek(value)}
       />

@@ -1,5 +1,8 @@
 import test_tabs { BrowserTab, css, wait }
-import ./player { Pointer, Spot, attribute, choose_room, counts, double_press, fill_first_room, fire, fire_button, is_in_sight, lift, middle, open_screen, press, put_down, shown_notch }
+import ./player {
+  Pointer, Spot, attribute, choose_room, counts, double_press, fill_first_room, fire, fire_button,
+  is_in_sight, lift, middle, open_screen, press, put_down, shown_notch,
+}
 
 with test_tabs
 

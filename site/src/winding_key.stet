@@ -2,15 +2,13 @@
 import icons { Icon }
 import ./attempt { Lock, Way }
 import ./button { Button }
-import ./clockwork { notch_count }
+import ./dial
 import ./game
 import ./hint
 import ./levers
-import ./marks { standing }
-import ./replay
+import ./shown
 
 live lock = game.attempt.lock()
-live every_mark = game.earlier_marks + replay.rim
 
 table reason(lock: Lock) -> Str {
   :light_bound_for_brass => "The key is locked while light is on its way to the brass mirror, or passing it."
@@ -23,12 +21,11 @@ pub view WindingKey() {
   <section class="key" aria-label="The winding key">
     <TurnButton way={:back} aria-label="Turn the key back"><Icon name={icons.undo}/>"A"</TurnButton>
     <ol aria-label="Notches">
-      for notch in 0..notch_count {
-        found = standing(@every_mark, notch).name
+      for notch, standing in dial.standings key notch {
         <li
-          class="notch-{found}"
-          aria-label="Notch {notch}, {found}"
-          aria-current={notch == replay.notch}
+          class="notch-{standing.name}"
+          aria-label="Notch {notch}, {standing.name}"
+          aria-current={notch == shown.notch}
         >
           "{notch}"
         </li>
@@ -41,9 +38,9 @@ pub view WindingKey() {
       if @lock is some(lock) {
         {reason(lock)}
       } else if hint.is_on {
-        "The key is on notch {replay.notch}. The jeweler tested notch {hint.tested_notch}."
+        "The key is on notch {shown.notch}. The jeweler tested notch {hint.tested_notch}."
       } else {
-        "The key is on notch {replay.notch}, and free to turn."
+        "The key is on notch {shown.notch}, and free to turn."
       }
     </p>
   </section>
