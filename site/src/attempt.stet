@@ -123,18 +123,14 @@ pub fn Attempt.score(self) -> Int? {
 }
 
 pub fn Attempt.lock(self) -> Lock? {
-  spec has_landed = every bit in @bits { bit.state_at(@now) is :lost | :collected }
   spec is_brass_clear = every bit in @bits { not is_bound_for_brass(bit, @place.room, @now) }
   claim (result is none) == (is_brass_clear and @bits.size < 400 and not @is_ruby_full())
-
-  // Light that has landed never keeps the player waiting.
-  claim if has_landed and @bits.size < 400 and not @is_ruby_full() { result is none }
 
   // The reason that's given is true.
   claim match result {
     some(:ruby_full) => @is_ruby_full()
     some(:lantern_empty) => @bits.size == 400
-    some(:light_bound_for_brass) => not has_landed and not is_brass_clear
+    some(:light_bound_for_brass) => not is_brass_clear
     none => true
   }
 

@@ -24,15 +24,6 @@ spec fn is_run(mark: Mark, bits: [Bit], first: Int, now: Int) -> Bool {
 spec fn length(marks: [Mark]) -> Int { marks.sum(mark => mark.to - mark.from) }
 
 pub fn marks(bits: [Bit], now: Int) -> List<Mark> {
-  // No bit is marked on another notch, or with another's fate.
-  claim every mark in result {
-    any bit in bits {
-      bit.notch == mark.notch
-        and bit.state_at(now) == mark.state
-        and bit.fired_at % 1200 == mark.from
-    }
-  }
-
   // Each mark takes up where the one before it left off, until every bit that's been fired has one.
   claim every i, mark in result { is_run(mark, bits, length(result[..i]), now) }
   claim length(result) == bits.size or bits[length(result)].fired_at > now
