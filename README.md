@@ -187,7 +187,7 @@ from pictures of the built site, which a page test can't read.
 | | |
 |-|-|
 | The rules | geometry, clockwork, room, leg, arrival, thread, ledger, tested_room, attempt, progress |
-| The proofs about circles | contact |
+| The proofs about circles and rounding | contact, bounds |
 | The rooms | designs, dream, rooms |
 | What to draw and play, as plain functions | shapes, ribbon, marks, reel, tune |
 | The state | game, keyboard, levers, button, shield, shown, replay, hint, sound |

@@ -1,4 +1,5 @@
 // Finds the instant at which light meets turning glass.
+import ./bounds { latest_time, longest_flight }
 import ./clockwork { Mirror }
 import ./contact { touches }
 import ./geometry { direction }
@@ -51,7 +52,7 @@ spec fn side(leg: Leg, mirror: Mirror, time: F64) -> Bool {
 // When the leg first meets any glass, and which mirror that is.
 pub fn first_arrival(mirrors: [Mirror], leg: Leg, deadline: F64) -> (F64, Int)? {
   claim if result is some((_, index)) { 0 <= index < mirrors.size }
-  claim if leg.is_in_range(deadline) and result is some((time, index)) {
+  claim if leg.is_precise_until(deadline) and result is some((time, index)) {
     leg.time < time < deadline and is_on_glass(leg, mirrors[index], time)
   }
 
@@ -65,7 +66,7 @@ pub fn first_arrival(mirrors: [Mirror], leg: Leg, deadline: F64) -> (F64, Int)? 
     invariant every i in 0..index { keeps_its_side(leg, mirrors[i], time) }
 
     // The earliest arrival so far is a real one.
-    invariant if leg.is_in_range(deadline) and found is some(i) {
+    invariant if leg.is_precise_until(deadline) and found is some(i) {
       leg.time < time < deadline and 0 <= i < mirrors.size and is_on_glass(leg, mirrors[i], time)
     }
 
@@ -81,14 +82,14 @@ pub fn first_arrival(mirrors: [Mirror], leg: Leg, deadline: F64) -> (F64, Int)? 
 // Both the light and the glass are moving, so no formula says when they meet. But inside a mirror's
 // ring, light can only change sides by meeting the glass, and this looks for that.
 fn arrival_at(leg: Leg, mirror: Mirror) -> F64? {
-  claim if leg.is_in_range(leg.time) and result is some(time) { leg.time < time }
-  claim if result is some(time) and leg.is_in_range(time) { is_on_glass(leg, mirror, time) }
+  claim if leg.is_precise_until(leg.time) and result is some(time) { leg.time < time }
+  claim if result is some(time) and leg.is_precise_until(time) { is_on_glass(leg, mirror, time) }
   claim every until: F64 {
     keeps_its_side(leg, mirror, until) or (result is some(time) and time < until)
   }
 
-  proof times_are_right(leg, mirror.ring(), leg.time + 2000.0)
-  prove if leg.is_in_range(leg.time) { leg.time < leg.time + instant }
+  proof times_are_right(leg, mirror.ring(), leg.time + longest_flight)
+  prove if leg.is_precise_until(leg.time) { leg.time < leg.time + instant }
   (enters, leaves) = try leg.times_inside(mirror.ring())
   from = max(enters, leg.time + instant)
   if not (from < leaves) { return none }
@@ -116,7 +117,7 @@ fn change_of_side(leg: Leg, mirror: Mirror, early: Sighting, late: Sighting) -> 
   claim if result is none { early.is_in_front() == late.is_in_front() }
   claim if result is some(found) { early.time <= found < late.time }
   claim if result is some(found) { side(leg, mirror, found) == early.is_in_front() }
-  claim if -2e9 <= early.time and late.time <= 2e9 and result is some(found) {
+  claim if -latest_time <= early.time and late.time <= latest_time and result is some(found) {
     is_crossing(leg, mirror, found)
   }
 
@@ -135,7 +136,7 @@ fn change_of_side(leg: Leg, mirror: Mirror, early: Sighting, late: Sighting) -> 
 }
 
 proof fn unsplittable_is_brief(early: F64, late: F64) {
-  claim if -2e9 <= early < late <= 2e9 and late - early > instant {
+  claim if -latest_time <= early < late <= latest_time and late - early > instant {
     early < (early + late) / 2.0 < late
   }
 }

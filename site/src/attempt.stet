@@ -1,10 +1,13 @@
-// One try at a room, from a full lantern until the last bit has come to rest.
+// One try at a room, from a full lantern until the last bit has come to rest. The claims here
+// repeat the lantern's 400 bits and the key's 12 notches on purpose, so that changing `spool` or
+// `notch_count` breaks them.
+import ./bounds { horizon }
 import ./clockwork { Mirror, Notch, notch_count }
 import ./contact { touches }
 import ./ledger { Bit, Tally }
 import ./room { Room }
 import ./tested_room { TestedRoom, spool }
-import ./thread { follow, horizon, visits_are_right }
+import ./thread { follow, visits_are_right }
 
 // From the tick `at` on, the key was on this notch.
 data Turn { at: Int, notch: Notch }
@@ -46,7 +49,7 @@ pub type Attempt {
     identical(bit.thread, follow(@place.room.on_notch(bit.notch), bit.fired_at))
   }
   claim every bit in @bits {
-    if bit.fired_at <= horizon { bit.thread.is_in_range(bit.fired_at) }
+    if bit.fired_at <= horizon { bit.thread.fits_its_lifetime(bit.fired_at) }
   }
   // The key is on a bit's notch until that bit is done with the brass, in play and in the replay.
   claim every bit in @bits {

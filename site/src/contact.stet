@@ -1,5 +1,7 @@
 // What it means for light to touch a circle, and the proof that `Circle.crossing` finds where it
-// does. Nothing here runs.
+// does. Nothing here runs. The loose bounds in the lemmas, such as 2e4, are what those in
+// bounds.stet and a Circle's own 1000 add up to, with room to spare.
+import ./bounds { farthest_start, longest_path }
 import ./geometry { Circle, Vector }
 
 // What the claims allow for rounding. The watch is 720 units wide.
@@ -17,7 +19,7 @@ pub spec fn stays_out(point: Vector, circle: Circle) -> Bool {
 }
 
 pub proof fn touching_is_near(point: Vector, circle: Circle) {
-  claim if touches(point, circle) { point.is_within(3000.0) }
+  claim if touches(point, circle) { point.is_within(farthest_start) }
 }
 
 spec fn squared(x: F64) -> F64 { x * x }
@@ -25,7 +27,7 @@ spec fn squared(x: F64) -> F64 { x * x }
 // A line is in the circle between its crossings, and out of it everywhere else. `distance` may be a
 // little off, as it is once it has been turned into a time and back.
 pub proof fn crossing_is_right(circle: Circle, start: Vector, heading: Vector, distance: F64) {
-  require start.is_within(3000.0), heading.is_direction(), distance.abs() <= 3000.0
+  require start.is_within(farthest_start), heading.is_direction(), distance.abs() <= longest_path
 
   spec point = start + heading * distance
   claim if circle.crossing(start, heading) is some((near, far)) { -2e4 <= near <= far <= 2e4 }
@@ -56,8 +58,8 @@ pub proof fn crossing_is_right(circle: Circle, start: Vector, heading: Vector, d
 }
 
 proof fn pythagoras(center: Vector, start: Vector, heading: Vector, distance: F64) {
-  require center.is_within(1000.0), start.is_within(3000.0)
-  require heading.is_direction(), distance.abs() <= 3000.0
+  require center.is_within(1000.0), start.is_within(farthest_start)
+  require heading.is_direction(), distance.abs() <= longest_path
 
   spec offset = center - start
   spec spoke = start + heading * distance - center
@@ -95,7 +97,7 @@ proof fn half_chord(radius: F64, miss: F64) {
 }
 
 proof fn cutting(square: F64, radius: F64, distance: F64, middle: F64, miss: F64, half: F64) {
-  require 0.0 <= square <= 1e9, 1.0 <= radius <= 1000.0, distance.abs() <= 3000.0
+  require 0.0 <= square <= 1e9, 1.0 <= radius <= 1000.0, distance.abs() <= longest_path
   require middle.abs() <= 1e4, miss.abs() <= 1000.0, 0.0 <= half <= 1001.0
   require (square - squared(distance - middle) - squared(miss)).abs() <= 1e-3
   require (squared(half) + squared(miss) - squared(radius)).abs() <= 1e-6

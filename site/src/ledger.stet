@@ -77,6 +77,7 @@ pub table Grade | title: Str | gems: Int | most_waste: Int {
 }
 
 pub fn grade(waste: Int) -> Grade {
+  // This repeats the limits on purpose, so that changing the table breaks it.
   claim (result == :flawless) == (waste <= 5) and (result == :cloudy) == (waste > 35)
 
   Grade.all.first_where(it => waste <= it.most_waste) else :cloudy

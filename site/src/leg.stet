@@ -1,4 +1,5 @@
 // Light between one bounce and the next.
+import ./bounds { farthest_start, latest_start, latest_time, longest_flight, longest_path }
 import ./clockwork { Mirror }
 import ./contact { crossing_is_right, stays_out, touches }
 import ./geometry { Circle, Vector, checked_direction, reflect }
@@ -43,9 +44,11 @@ pub fn Leg.visits(self, circle: Circle, from: F64, until: F64) -> Bool {
   max(enters, from) <= min(leaves, until)
 }
 
-// Times get coarser as they grow, so rounding is only bounded for these.
-pub spec fn Leg.is_in_range(self, time: F64) -> Bool {
-  @start.is_within(3000.0) and -1.1e9 <= @time <= 1.1e9 and @time <= time <= @time + 2000.0
+// The leg's places and times are small enough, up to this time, for their rounding to be bounded.
+pub spec fn Leg.is_precise_until(self, time: F64) -> Bool {
+  @start.is_within(farthest_start)
+    and -latest_start <= @time <= latest_start
+    and @time <= time <= @time + longest_flight
 }
 
 // The light doesn't go into the circle by the time `until`.
@@ -57,9 +60,12 @@ pub spec fn Leg.misses(self, circle: Circle, until: F64) -> Bool {
 
 // The light is in the circle during the times that `times_inside` gives, and not before.
 pub proof fn times_are_right(leg: Leg, circle: Circle, last: F64) {
-  claim if leg.is_in_range(last) and leg.times_inside(circle) is none { leg.misses(circle, last) }
-  claim if leg.is_in_range(last) and leg.times_inside(circle) is some((enters, leaves)) {
-    leg.time <= enters <= leaves <= 2e9
+  claim if leg.is_precise_until(last) and leg.times_inside(circle) is none {
+    leg.misses(circle, last)
+  }
+
+  claim if leg.is_precise_until(last) and leg.times_inside(circle) is some((enters, leaves)) {
+    leg.time <= enters <= leaves <= latest_time
       and leg.misses(circle, if enters < last { enters } else { last })
       and (if leaves <= last { stays_out(leg.position_at(leaves), circle) })
       and every time: F64 {
@@ -67,7 +73,7 @@ pub proof fn times_are_right(leg: Leg, circle: Circle, last: F64) {
       }
   }
 
-  if leg.is_in_range(last) {
+  if leg.is_precise_until(last) {
     time_is_right(leg, circle, leg.time)
     if leg.times_inside(circle) is some((enters, leaves)) {
       prove every time: F64 {
@@ -87,7 +93,7 @@ pub proof fn times_are_right(leg: Leg, circle: Circle, last: F64) {
 
 // Light that visits a circle does touch it, and light that doesn't stays out of it.
 pub proof fn visit_is_right(leg: Leg, circle: Circle, from: F64, until: F64, last: F64) {
-  require leg.is_in_range(last), until <= last, from.is_finite()
+  require leg.is_precise_until(last), until <= last, from.is_finite()
 
   claim if leg.visits(circle, from, until) { leg.will_touch(circle, from, until) }
   claim every time: F64 {
@@ -124,18 +130,18 @@ spec fn Leg.agrees(self, circle: Circle, enters: F64, leaves: F64, time: F64) ->
 }
 
 proof fn time_is_right(leg: Leg, circle: Circle, time: F64) {
-  require leg.is_in_range(time)
+  require leg.is_precise_until(time)
 
   claim if leg.times_inside(circle) is none { stays_out(leg.position_at(time), circle) }
   claim if leg.times_inside(circle) is some((enters, leaves)) {
-    leg.time <= enters <= leaves <= 2e9
+    leg.time <= enters <= leaves <= latest_time
   }
 
   claim if leg.times_inside(circle) is some((enters, leaves)) {
     leg.agrees(circle, enters, leaves, time)
   }
 
-  prove -2e9 <= time <= 2e9
+  prove -latest_time <= time <= latest_time
 
   spec traveled = light_speed * (time - leg.time)
   there_and_back(leg.time, time, 0.0)
@@ -149,18 +155,20 @@ proof fn time_is_right(leg: Leg, circle: Circle, time: F64) {
 
 // Turning a distance into a time and back changes it very little.
 proof fn there_and_back(start: F64, time: F64, distance: F64) {
-  require -1.1e9 <= start <= 1.1e9, -2e9 <= time <= 2e9, start <= time <= start + 2000.0
+  require -latest_start <= start <= latest_start,
+    -latest_time <= time <= latest_time,
+    start <= time <= start + longest_flight
   require 0.0 <= distance <= 2e4
 
   spec traveled = light_speed * (time - start)
-  claim 0.0 <= traveled <= 3000.0
+  claim 0.0 <= traveled <= longest_path
   claim if time <= start + distance / light_speed { traveled <= distance + 2e-6 }
   claim if time >= start + distance / light_speed { traveled >= distance - 2e-6 }
 }
 
 proof fn further_is_later(start: F64, near: F64, far: F64) {
-  require -1.1e9 <= start <= 1.1e9, 0.0 <= near <= far <= 2e4
+  require -latest_start <= start <= latest_start, 0.0 <= near <= far <= 2e4
 
-  claim start <= start + near / light_speed <= start + far / light_speed <= 2e9
+  claim start <= start + near / light_speed <= start + far / light_speed <= latest_time
   claim if near <= 0.0 { start + near / light_speed <= start }
 }

@@ -9,7 +9,8 @@ import ./ledger { Bit, State }
 pub data Mark { from: Int, to: Int, state: State, notch: Notch = 0 }
 
 // The mark is for the bits from `first` on, each fired a tick after the last. They all have its
-// state, and were all fired on its notch.
+// state, and were all fired on its notch. The round's 1200 ticks are repeated on purpose, so that
+// changing `ticks_per_round` breaks this.
 spec fn is_run(mark: Mark, bits: [Bit], first: Int, now: Int) -> Bool {
   end = first + mark.to - mark.from
   0 <= first < end <= bits.size

@@ -16,6 +16,7 @@ fn Progress.saved_under(self, room: Int) -> Int? {
 
 pub fn Progress.best(self, number: RoomNumber) -> Int? {
   // The first twelve rooms and the dreams have the bests that were saved before there was a key.
+  // Their numbers are spelled out on purpose, so that adding a room breaks these claims.
   claim if number <= 12 { result == @saved_under(number) }
   claim if number > 18 { result == @saved_under(number - 6) }
 

@@ -44,6 +44,7 @@ pub fn Reel.next_scene(self, time: F64) -> F64 {
 }
 
 // The bit was fired at most two ticks after the one that's drawn, and met the same mirrors in turn.
+// The two is spelled out on purpose, so that a wider `thread_spacing` breaks the claim.
 spec fn stands_for(drawn: Bit, bit: Bit) -> Bool {
   0 <= bit.fired_at - drawn.fired_at <= 2
     and bit.thread.legs.size == drawn.thread.legs.size

@@ -30,7 +30,8 @@ pub fn Room.has_key(self) -> Bool { @mirrors.any(mirror => mirror.is_brass) }
 
 // The room that light meets when the key is on this notch. Rooms are laid out on notch 0.
 pub fn Room.on_notch(self, notch: Notch) -> Room {
-  // Each notch adds 15° to the brass mirror, and changes nothing else, not even its clockwork.
+  // Each notch adds 15° to the brass mirror, and changes nothing else, not even its clockwork. The
+  // 15° is spelled out on purpose, so that changing `notch_count` breaks this.
   claim identical(result, Room { ..self, mirrors: result.mirrors })
   claim result.mirrors.size == @mirrors.size
   claim every i, mirror in @mirrors {

@@ -1,8 +1,9 @@
 // The game only takes a TestedRoom, and `try_out` is the only way to get one.
+import ./bounds { horizon }
 import ./clockwork { Notch }
 import ./contact { touches }
 import ./room { Room }
-import ./thread { follow, horizon }
+import ./thread { follow }
 
 // The number of bits that the lantern holds, which is four seconds of ribbon.
 pub const spool = 400

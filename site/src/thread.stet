@@ -1,6 +1,7 @@
 // The path of one bit of light. The player can't move a mirror that the light could still meet, so
 // the whole path can be worked out at the moment when the bit is fired.
 import ./arrival { first_arrival, is_on_glass, keeps_its_side }
+import ./bounds { farthest_start, horizon, latest_start, longest_flight }
 import ./clockwork { ticks_per_second }
 import ./contact { stays_out, touches, touching_is_near }
 import ./geometry { Circle, Vector, direction, obeys_law_of_reflection, reflect }
@@ -9,9 +10,6 @@ import ./room { Room, wall }
 
 // Light that's caught between mirrors fades at this age, so that every attempt ends.
 const lifetime = F64(20 * ticks_per_second)
-
-// Times get coarser as they grow, so the claims that allow for rounding stop here, 115 days in.
-pub const horizon = 1_000_000_000
 
 pub type Ending = ruby | wall | onyx | faded
 
@@ -68,23 +66,23 @@ pub spec fn Thread.will_touch(self, circle: Circle, from: F64) -> Bool {
   any i, leg in @legs { leg.will_touch(circle, from, @leg_ends_at(i)) }
 }
 
-spec fn are_in_range(legs: [Leg], last: F64) -> Bool {
+spec fn are_precise_until(legs: [Leg], last: F64) -> Bool {
   opaque
-  every leg in legs { leg.is_in_range(last) }
+  every leg in legs { leg.is_precise_until(last) }
 }
 
 // It runs from its firing for at most twenty seconds, at times for which rounding is bounded.
-pub spec fn Thread.is_in_range(self, fired_at: Int) -> Bool {
-  last = F64(fired_at) + 2000.0
+pub spec fn Thread.fits_its_lifetime(self, fired_at: Int) -> Bool {
+  last = F64(fired_at) + longest_flight
   @legs.size > 0
     and @legs[0].time == F64(fired_at)
-    and are_in_range(@legs, last)
+    and are_precise_until(@legs, last)
     and @ends_at <= last
 }
 
 // Light that visits a circle does get to it, and light that doesn't is done with it.
 pub proof fn visits_are_right(thread: Thread, fired_at: Int, circle: Circle, from: F64) {
-  require thread.is_in_range(fired_at), F64(fired_at) <= from, from.is_finite()
+  require thread.fits_its_lifetime(fired_at), F64(fired_at) <= from, from.is_finite()
 
   claim if thread.visits(circle, from) { thread.will_touch(circle, from) }
   claim if not thread.visits(circle, from) { thread.keeps_out_of(circle, from) }
@@ -100,7 +98,7 @@ pub proof fn visits_are_right(thread: Thread, fired_at: Int, circle: Circle, fro
       }
     }
   } by {
-    visit_is_right(leg, circle, from, thread.leg_ends_at(i), F64(fired_at) + 2000.0)
+    visit_is_right(leg, circle, from, thread.leg_ends_at(i), F64(fired_at) + longest_flight)
   }
 }
 
@@ -158,7 +156,7 @@ spec fn misses_glass(room: Room, leg: Leg, until: F64) -> Bool {
 }
 
 pub fn follow(room: Room, fired_at: Int) -> Thread {
-  spec is_in_range = 0 <= fired_at <= horizon
+  spec is_within_horizon = 0 <= fired_at <= horizon
 
   // It starts at the lantern, along its aim.
   claim result.legs.size > 0 and identical(result.legs[0].time, F64(fired_at))
@@ -167,32 +165,33 @@ pub fn follow(room: Room, fired_at: Int) -> Thread {
 
   // It turns only on glass, and as that glass lies.
   claim every i in 1..result.legs.size { is_reflection(room, result.legs[i - 1], result.legs[i]) }
-  claim if is_in_range { are_arrivals(room, result.legs) }
+  claim if is_within_horizon { are_arrivals(room, result.legs) }
 
-  // It ends where it says that it does, and only fades after twenty seconds.
-  claim if is_in_range and result.legs.last() is some(last) {
+  // It ends where it says that it does, and only fades after twenty seconds. This repeats the 2000
+  // ticks on purpose, so that changing `lifetime` breaks it.
+  claim if is_within_horizon and result.legs.last() is some(last) {
     is_stop(room, last, result.ends_at, result.ending, F64(fired_at) + 2000.0)
       and misses_glass(room, last, result.ends_at)
   }
 
-  claim if is_in_range { result.is_in_range(fired_at) }
-  claim if is_in_range and result.ending == :ruby { touches(result.end(), room.ruby) }
+  claim if is_within_horizon { result.fits_its_lifetime(fired_at) }
+  claim if is_within_horizon and result.ending == :ruby { touches(result.end(), room.ruby) }
 
   fades_at = F64(fired_at) + lifetime
   var legs: List<Leg> = [Leg(room.lantern, F64(fired_at))]
   loop {
     invariant legs.size > 0 and identical(legs[0], Leg(room.lantern, F64(fired_at)))
     invariant every i in 1..legs.size { is_reflection(room, legs[i - 1], legs[i]) }
-    invariant if is_in_range { legs[legs.size - 1].is_in_range(fades_at) }
-    invariant if is_in_range { are_arrivals(room, legs) }
-    invariant if is_in_range { are_in_range(legs, fades_at) }
+    invariant if is_within_horizon { legs[legs.size - 1].is_precise_until(fades_at) }
+    invariant if is_within_horizon { are_arrivals(room, legs) }
+    invariant if is_within_horizon { are_precise_until(legs, fades_at) }
 
     leg = legs[legs.size - 1]
     (ends_at, ending) = first_stop(room, leg, fades_at)
     next = next_leg(room, leg, ends_at) else return Thread { legs, ends_at, ending }
-    proof stays_in_range(leg, next, fades_at)
-    prove if is_in_range { is_arrival(room, leg, next) }
-    prove if is_in_range { are_arrivals(room, legs + [next]) } by {
+    proof stays_precise(leg, next, fades_at)
+    prove if is_within_horizon { is_arrival(room, leg, next) }
+    prove if is_within_horizon { are_arrivals(room, legs + [next]) } by {
       one_more_arrival(room, legs, next)
     }
 
@@ -200,11 +199,11 @@ pub fn follow(room: Room, fired_at: Int) -> Thread {
   }
 }
 
-proof fn stays_in_range(leg: Leg, next: Leg, last: F64) {
-  claim if leg.is_in_range(last)
-      and leg.time < next.time <= last <= 1.1e9
-      and next.start.is_within(3000.0) {
-    next.is_in_range(last)
+proof fn stays_precise(leg: Leg, next: Leg, last: F64) {
+  claim if leg.is_precise_until(last)
+      and leg.time < next.time <= last <= latest_start
+      and next.start.is_within(farthest_start) {
+    next.is_precise_until(last)
   }
 }
 
@@ -218,12 +217,12 @@ proof fn one_more_arrival(room: Room, legs: [Leg], next: Leg) {
 fn next_leg(room: Room, leg: Leg, deadline: F64) -> Leg? {
   claim if result is some(next) { is_reflection(room, leg, next) }
   claim if result is none { misses_glass(room, leg, deadline) }
-  spec is_in_range = leg.is_in_range(deadline)
-  claim if is_in_range and result is some(next) {
-    leg.time < next.time < deadline and next.start.is_within(3000.0)
+  spec is_precise = leg.is_precise_until(deadline)
+  claim if is_precise and result is some(next) {
+    leg.time < next.time < deadline and next.start.is_within(farthest_start)
   }
 
-  claim if is_in_range and misses_stones(room, leg, deadline) and result is some(next) {
+  claim if is_precise and misses_stones(room, leg, deadline) and result is some(next) {
     is_arrival(room, leg, next)
   }
 
@@ -234,8 +233,8 @@ fn next_leg(room: Room, leg: Leg, deadline: F64) -> Leg? {
 
 // When and how the leg would end if there were no mirrors.
 fn first_stop(room: Room, leg: Leg, fades_at: F64) -> (F64, Ending) {
-  spec is_in_range = leg.is_in_range(fades_at)
-  claim if is_in_range { is_stop(room, leg, result.0, result.1, fades_at) }
+  spec is_precise = leg.is_precise_until(fades_at)
+  claim if is_precise { is_stop(room, leg, result.0, result.1, fades_at) }
 
   proof times_are_right(leg, wall, fades_at)
   proof times_are_right(leg, room.ruby, fades_at)
@@ -243,13 +242,13 @@ fn first_stop(room: Room, leg: Leg, fades_at: F64) -> (F64, Ending) {
   var stop = if at_wall < fades_at { (at_wall, Ending.wall) } else { (fades_at, Ending.faded) }
   if leg.times_inside(room.ruby) is some((time, _)) and time < stop.0 { stop = (time, :ruby) }
   for i, onyx in room.onyxes {
-    invariant if is_in_range {
+    invariant if is_precise {
       leg.time <= stop.0 <= fades_at and (stop.1 != :faded or stop.0 == fades_at)
     }
 
-    invariant if is_in_range { is_at(room, stop.1, leg.position_at(stop.0)) }
-    invariant if is_in_range { leg.misses(room.ruby, stop.0) }
-    invariant if is_in_range {
+    invariant if is_precise { is_at(room, stop.1, leg.position_at(stop.0)) }
+    invariant if is_precise { leg.misses(room.ruby, stop.0) }
+    invariant if is_precise {
       every j in 0..i { leg.misses(room.onyxes[j], stop.0) }
     }
 
