@@ -1,4 +1,4 @@
-import test_tabs { css, wait }
+import test_tabs { BrowserTab, css, wait }
 import ./designs { designs }
 import ./player {
   choose_room, counts, fill_first_room, fire, fire_button, is_in_sight, middle, now, open_game,
@@ -87,6 +87,37 @@ test "however an attempt begins, the whole watch is in sight, and stays so when 
     fire(tab, 51, 60)
     expect (way, is_in_sight(tab, css(".board"), height)) == (way, true)
   }
+}
+
+// These parts of the panel, from the top down.
+fn from_the_top(tab: BrowserTab, parts: [Text]) -> List<Text> {
+  parts.sorted_by(part => tab.bounding_box(css(".panel > {part}")).y)
+}
+
+test "on a small screen, the controls and the verdict come before the gauges" {
+  set_time_limit(120s)
+  (width, height, is_small) =
+    each((375, 553, true), (820, 1180, true), (1366, 620, true), (1366, 621, false))
+  tab = open_screen(width, height, has_touch: false)
+  choose_room(tab, "The Winding Key")
+  playing: List<Text> = if is_small {
+    ["hgroup", ".fire", ".key", ".gauges", "div.tools", ".tip", "nav"]
+  } else {
+    ["hgroup", ".gauges", ".fire", ".key", "div.tools", ".tip", "nav"]
+  }
+
+  expect from_the_top(tab, playing.reversed()) == playing
+
+  tab.set_frame_rate(4)
+  fire(tab, 1, 400)
+  wait(6s)
+  over: List<Text> = if is_small {
+    [".verdict", ".scrubber", "hgroup", ".key", ".gauges", "nav"]
+  } else {
+    ["hgroup", ".gauges", ".verdict", ".scrubber", ".key", "nav"]
+  }
+
+  expect from_the_top(tab, over.reversed()) == over
 }
 
 test "pressing things at random breaks nothing" {
