@@ -58,6 +58,7 @@ view Page() {
     <h1>"Slow Light " <em>"for a Ruby"</em></h1>
     <NoticeArea/>
     <div class="stage"><Board/></div>
+    // A small screen shows these in another order, which app.css gives.
     <div class="panel">
       <RoomHeading/>
       <Gauges/>

@@ -19,8 +19,3 @@
 .fire[aria-disabled="true"] { border-color: var(--rule); color: var(--faded); background: #1e1220; box-shadow: none; opacity: 1 }
 
 .tip { margin: 0; color: var(--faded); font-size: 0.95rem; line-height: 1.35; text-align: center }
-
-/* Where there's little room, the button comes before the gauges, so that it's in sight of the watch. */
-@media (orientation: portrait), (max-height: 620px) {
-  .fire { order: -1; height: 3.6rem }
-}

@@ -8,7 +8,3 @@
 
 .scrubber, label { display: flex; flex: 1; align-items: center; gap: 0.7rem; color: var(--faded); font-weight: 400 }
 input { flex: 1; min-width: 0; accent-color: var(--gold) }
-
-@media (orientation: portrait), (max-height: 620px) {
-  .scrubber { order: -3 }
-}

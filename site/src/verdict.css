@@ -5,8 +5,3 @@ p { margin: 0 0 0.3rem; color: var(--faded); font-size: 0.95rem; line-height: 1.
 .gems { display: inline-flex; gap: 0.2em }
 .gems svg { width: 1em; fill: none; stroke: #ffffff40; stroke-linejoin: round }
 .gems .earned { fill: #ee2449; stroke: #ffb3c0 }
-
-/* Where there's little room, the verdict comes first, so that it's in sight of its replay. */
-@media (orientation: portrait), (max-height: 620px) {
-  .verdict { order: -3 }
-}

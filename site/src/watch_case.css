@@ -13,7 +13,3 @@ text {
 }
 
 .outlined text { stroke: #110d17; stroke-width: 10; stroke-linejoin: round; paint-order: stroke }
-
-@media (max-width: 600px) {
-  text { font-size: 30px }
-}

@@ -25,7 +25,7 @@ pub view WatchCase() {
 }
 
 pub view Numerals(is_outlined: Bool = false) {
-  <g class.outlined={is_outlined}>
+  <g class="numerals" class.outlined={is_outlined}>
     for hour, numeral in numerals key hour {
       spot = direction(30.0 * F64(hour) - 90.0) * 400.0
       tilt = 30 * hour + (if 3 < hour < 9 { 180 } else { 0 })

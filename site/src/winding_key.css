@@ -36,11 +36,6 @@ li[aria-current="true"] { outline: 2px solid var(--ivory); outline-offset: 1px; 
 /* The longest reason for a lock takes two lines, and mustn't move the buttons below it. */
 p { grid-column: 1 / -1; min-height: 2.4em; margin: 0; color: var(--faded); font-size: 0.85rem; line-height: 1.2; text-align: center }
 
-/* Where there's little room, the key stays with the fire button, in sight of the watch. */
-@media (orientation: portrait), (max-height: 620px) {
-  .key { order: -1 }
-}
-
 /* With no colors of its own, a notch is empty, filled at its ends once tried, or full once gold. */
 @media (forced-colors: active) {
   li { forced-color-adjust: none; color: CanvasText; background: Canvas; box-shadow: inset 0 0 0 1px CanvasText }
