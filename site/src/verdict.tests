@@ -3,6 +3,15 @@ import ./player { choose_room, counts, fire, fire_button, open_game }
 
 with test_tabs
 
+test "the first room is Flawless if it's played as README.md shows" {
+  tab = open_game()
+  wait(2s)
+  tab.press("s")
+  fire(tab, 301, 400)
+  wait(4s)
+  expect tab.texts(css("h3")) == ["Flawless"] and counts(tab) == [100, 0, 0, 300]
+}
+
 test "the verdict goes by the waste" {
   (first, title, gems, tally) = each(
     (301, "Flawless", 3, [100, 0, 0, 300]),
