@@ -49,8 +49,8 @@ limits.
   those counts.
 - A room can be played only once a firing has been tried in it, and has filled the ruby with no
   waste.
-- The replay and the attempt's marks hold the light that was really fired, and recording a score
-  never makes a best worse.
+- The replay holds every bit that was collected, and each bit of an attempt is in just one mark.
+- Recording a score never makes a best worse.
 
 **The controls, the saving, and all that the page draws, says and plays are only tested.** So is the
 way that the mirrors move, and that light never slips through the glass and back again. Touch and

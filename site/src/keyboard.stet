@@ -1,5 +1,5 @@
 // What each key does. A shortcut acts once, as it goes down. Space and → hold a lever, and so does
-// Enter on a lever's own button. No key gets here while the tray or the help is open.
+// Enter on a lever's own button. No press gets here while the tray or the help is open.
 import browser
 import widgets/shortcuts { Command }
 import ./attempt { Way }
